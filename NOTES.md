@@ -1,0 +1,23 @@
+# Notes
+
+## Open questions
+- **Does a prop match on a line before its first entry, if neither take has logged it yet?** The
+  spec doesn't say. Here it doesn't, since nothing shows that the cut is safe. The line is listed
+  as differing, with the prop as `not logged`. A prop that comes in later can be logged from line 1
+  as, say, `on:prop cart`.
+- **Which props are tracked?** Here, each prop that has an entry in any take of the scene. So a prop
+  that's logged only in take 3 keeps takes 1 and 2 from matching, and is named as the reason.
+- **Where do a scene and a take end?** Nothing records that, so lines run from 1 and the last span
+  runs to `end`. A take that was cut short keeps its last states.
+
+## Rules that must always hold
+1. If I'm told that a span matches, every tracked prop is in the same place in both takes on each of
+   its lines.
+2. A span is as long as it can be. Spans come in order and never overlap.
+3. For every other line, I'm told all the props that differ, and no others.
+4. A prop stays where its most recent entry in that take put it, whatever order I logged the lines
+   in.
+5. An entry or a correction changes nothing but its own prop, take and line, and I never overwrite
+   an entry by accident.
+6. Once an entry or a correction is confirmed, no crash or dead battery loses or alters it. A
+   command that wasn't confirmed is saved whole or not at all.
