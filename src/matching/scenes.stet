@@ -1,7 +1,7 @@
 pub module
 
 // A scene's entries, and the rules for changing them.
-import ./holds { Hold, Line, Name }
+import ./holds { Hold, Line, Name, end_of_scene }
 import ./tracks { Track }
 
 // What an entry is about. A scene has at most one entry for each.
@@ -27,6 +27,17 @@ pub fn Scene.logged_at(self, slot: Slot) -> Hold? {
 // Returns where the prop is on the slot's line, or none if the take hasn't logged it by then.
 pub fn Scene.hold_at(self, slot: Slot) -> Hold? {
   (try @tracks.get((slot.take_name, slot.prop))).hold_at(slot.line)
+}
+
+// Returns the last line before the prop's next entry in the take.
+pub fn Scene.steady_through(self, slot: Slot) -> Line {
+  claim result >= slot.line
+  claim every line: Line {
+    if slot.line <= line <= result { @hold_at(Slot { ..slot, line }) == @hold_at(slot) }
+  }
+
+  track = @tracks.get((slot.take_name, slot.prop)) else return end_of_scene
+  track.steady_through(slot.line)
 }
 
 // A wrong line or take is easy to type, so each action has to expect what's there. Logging the same

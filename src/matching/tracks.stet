@@ -1,7 +1,7 @@
 pub module
 
 // One prop's entries in one take, and the state that they give it on each line.
-import ./holds { Hold, Line }
+import ./holds { Hold, Line, end_of_scene }
 
 pub data Entry { line: Line, hold: Hold }
 
@@ -56,6 +56,17 @@ pub fn Track.hold_at(self, line: Line) -> Hold? {
 
   count = @count_through(line)
   if count == 0 { none } else { @entries[count - 1].hold }
+}
+
+// Returns the last line before the next entry.
+pub fn Track.steady_through(self, line: Line) -> Line {
+  claim result >= line
+  claim every later: Line {
+    if line <= later <= result { @hold_at(later) == @hold_at(line) }
+  }
+
+  next = @entries.get(@count_through(line)) else return end_of_scene
+  next.line - 1
 }
 
 // Sets the line's entry, or removes it if `hold` is none.

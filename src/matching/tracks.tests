@@ -1,5 +1,3 @@
-import ./holds { end_of_scene }
-
 test "a prop stays where it was last put, whatever order the lines were logged in" {
   var track = Track.new()
   track.set(7, :both)

@@ -1,0 +1,102 @@
+import ./scenes { Action, Change }
+
+const one_and_two = Takes { a: "1", b: "2" }
+
+fn scene_of(entries: [(Name, Line, Name, Hold)]) -> Scene {
+  var scene = Scene.new()
+  for (take_name, line, prop, hold) in entries {
+    scene.apply(Change { slot: Slot { take_name, line, prop }, action: :log(hold) })
+  }
+
+  scene
+}
+
+fn matching(scene: Scene) -> List<(Int, Int)> {
+  compare(scene, one_and_two)
+    .filter(span => span.differences.is_empty())
+    .map(span => (Int(span.first), Int(span.last)))
+}
+
+test "a span carries on where both takes move a prop on the same line" {
+  scene = scene_of([
+    ("1", 1, "cup", :left),
+    ("1", 4, "cup", :right),
+    ("1", 8, "cup", :both),
+    ("2", 1, "cup", :left),
+    ("2", 4, "cup", :right),
+    ("2", 9, "cup", :both),
+  ])
+
+  expect matching(scene) == [(1, 7), (9, end_of_scene)]
+  expect compare(scene, one_and_two)[1].differences
+    == [Positions { prop: "cup", in_a: :both, in_b: :right }]
+}
+
+test "different surfaces don't match" {
+  expect matching(scene_of([("1", 1, "cup", :on("bar")), ("2", 1, "cup", :on("sill"))])) == []
+}
+
+test "a prop doesn't match until both takes have logged it" {
+  expect matching(scene_of([("1", 3, "cup", :left), ("2", 5, "cup", :left)])) == [(5, end_of_scene)]
+  expect matching(scene_of([
+    ("1", 1, "cup", :left),
+    ("2", 1, "cup", :left),
+    ("3", 1, "hat", :left),
+  ])) == []
+}
+
+test "an entry can be on the highest line" {
+  scene =
+    scene_of([("1", 1, "cup", :left), ("2", 1, "cup", :left), ("2", end_of_scene, "cup", :both)])
+  expect matching(scene) == [(1, end_of_scene - 1)]
+}
+
+// With so few choices, the takes often agree.
+table FewTakes | text: Name {
+  one          | "1"
+  two          | "2"
+}
+
+table FewProps | text: Name {
+  cup          | "cup"
+  key          | "key"
+}
+
+table FewHolds | hold: Hold {
+  left         | :left
+  bar          | :on("bar")
+}
+
+type EarlyLine = Int where 1 <= it <= 6
+data Logged { take_name: FewTakes, line: EarlyLine, prop: FewProps, hold: FewHolds }
+
+// Walks back from the line to the latest entry. A later entry on one line replaces an earlier one.
+fn model_hold(log: [Logged], take_name: FewTakes, prop: FewProps, line: Int) -> Hold? {
+  for earlier in reverse 1..=line {
+    found = log.last_where(e => e.take_name == take_name and e.prop == prop and e.line == earlier)
+    if found is some(entry) { return entry.hold.hold }
+  }
+
+  none
+}
+
+test "the spans agree with a line-by-line model" (log: List<Logged>) {
+  var expected = List<Span>()
+  for line in 1..=6 {
+    var differences = List<Positions>()
+    for prop in FewProps.all {
+      in_a = model_hold(log, :one, prop, line)
+      in_b = model_hold(log, :two, prop, line)
+      if log.any(entry => entry.prop == prop) and (in_a is none or in_a != in_b) {
+        differences.push(Positions { prop: prop.text, in_a, in_b })
+      }
+    }
+
+    if expected.last()?.differences == differences { continue }
+    if edit expected.last() is some(previous) { previous.last = line - 1 }
+    expected.push(Span { first: line, last: end_of_scene, differences })
+  }
+
+  scene = scene_of(log.map(e => (e.take_name.text, Line(e.line), e.prop.text, e.hold.hold)))
+  expect compare(scene, one_and_two) == expected
+}
