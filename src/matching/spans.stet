@@ -23,14 +23,45 @@ fn positions(scene: Scene, takes: Takes, prop: Name, line: Line) -> Positions {
 // A prop that neither take has logged could be anywhere, so it doesn't match.
 fn Positions.is_match(self) -> Bool { @in_a is not none and @in_a == @in_b }
 
+// The claims' own wording of a match: both takes have the prop in the same, known place.
+spec fn agrees(scene: Scene, takes: Takes, prop: Name, line: Line) -> Bool {
+  scene.hold_at(Slot { take_name: takes.a, line, prop }) is some(hold)
+    and scene.hold_at(Slot { take_name: takes.b, line, prop }) == hold
+}
+
 fn differences_at(scene: Scene, takes: Takes, props: [Name], line: Line) -> List<Positions> {
+  // It names each prop that differs, and no other.
+  claim every prop in props {
+    agrees(scene, takes, prop, line) or result.any(each => each.prop == prop)
+  }
+
+  claim every each in result {
+    props.has(each.prop) and not agrees(scene, takes, each.prop, line)
+  }
+
   props.map(prop => positions(scene, takes, prop, line)).filter(each => not each.is_match())
 }
 
 // Returns the last line before either take's next entry.
 fn steady_through(scene: Scene, takes: Takes, props: [Name], line: Line) -> Line {
+  claim result >= line
+  claim every later: Line {
+    if line <= later <= result {
+      differences_at(scene, takes, props, later) == differences_at(scene, takes, props, line)
+    }
+  }
+
   var last = end_of_scene
-  for prop in props {
+  for at, prop in props {
+    invariant last >= line
+    invariant every later: Line {
+      if line <= later <= last {
+        every done in props[..at] {
+          positions(scene, takes, done, later) == positions(scene, takes, done, line)
+        }
+      }
+    }
+
     last = min(last, scene.steady_through(Slot { take_name: takes.a, line, prop }))
     last = min(last, scene.steady_through(Slot { take_name: takes.b, line, prop }))
   }
@@ -38,12 +69,60 @@ fn steady_through(scene: Scene, takes: Takes, props: [Name], line: Line) -> Line
   last
 }
 
+// The spans follow each other from line 1 to `last`, with no gap and no overlap.
+spec fn run_through(spans: [Span], last: Int) -> Bool {
+  (every span in spans { span.first <= span.last })
+    and (every i in 1..spans.size { spans[i].first == spans[i - 1].last + 1 })
+    and if spans.size == 0 {
+      last == 0
+    } else {
+      spans[0].first == 1 and spans[spans.size - 1].last == last
+    }
+}
+
+// Each span's differences are those of every line in it.
+spec fn are_exact(spans: [Span], scene: Scene, takes: Takes, props: [Name]) -> Bool {
+  every span in spans {
+    every line: Line {
+      if span.first <= line <= span.last {
+        span.differences == differences_at(scene, takes, props, line)
+      }
+    }
+  }
+}
+
+// No span could take in a line from its neighbor.
+spec fn are_longest(spans: [Span]) -> Bool {
+  every i in 1..spans.size { spans[i - 1].differences != spans[i].differences }
+}
+
 // Divides the whole scene into spans, each as long as its differences stay the same. It steps from
 // entry to entry, so high line numbers cost nothing.
 pub fn compare(scene: Scene, takes: Takes) -> List<Span> {
+  claim run_through(result, end_of_scene)
+  claim are_exact(result, scene, takes, scene.tracked_props())
+  claim are_longest(result)
+
+  // No cut inside a matching span makes a prop jump, whichever take and line it was logged in.
+  claim every span in result {
+    every logged: Slot {
+      every line: Line {
+        if span.differences.is_empty()
+            and span.first <= line <= span.last
+            and scene.logged_at(logged) is not none {
+          agrees(scene, takes, logged.prop, line)
+        }
+      }
+    }
+  }
+
   props = scene.tracked_props()
   var spans = List<Span>(), line: Line = 1
   loop {
+    invariant run_through(spans, line - 1)
+    invariant are_exact(spans, scene, takes, props)
+    invariant are_longest(spans)
+
     last = steady_through(scene, takes, props, line)
     differences = differences_at(scene, takes, props, line)
     if edit spans.last() is some(previous) and previous.differences == differences {
