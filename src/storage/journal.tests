@@ -1,0 +1,27 @@
+import system { FakeDisk }
+import matching/holds { Hold }
+import matching/scenes { Action, Slot }
+
+with Fs, Disk, FileInfo, FileControl = FakeDisk.new()
+
+const cup = Slot { take_name: "1", line: 3, prop: "cup" }
+
+test "a scene with no log is empty" { expect load("shoot", "12").tracked_props() == [] }
+
+test "a commit is replayed, in its own scene only" {
+  commit("shoot", "12/a", [Change { slot: cup, action: :log(:on("bar")) }])
+  expect load("shoot", "12/a").logged_at(cup) == :on("bar")
+  expect load("shoot", "12%2Fa").logged_at(cup) is none
+}
+
+test "if one change is refused, none is saved" {
+  changes = [Change { slot: cup, action: :log(:left) }, Change { slot: cup, action: :log(:both) }]
+  expect commit("shoot", "12", changes) fails scenes.Refusal(_)
+  expect load("shoot", "12").logged_at(cup) is none
+}
+
+test "a record that can't be read is damage, and isn't skipped" {
+  var log = wal.open_blocking("shoot", log_name("12"), _ => true)
+  log.append("not a record")
+  expect load("shoot", "12") fails error.Error { cause: :damaged, .. }
+}
