@@ -1,5 +1,4 @@
 import system { FakeDisk }
-import matching/holds { Hold }
 import matching/scenes { Action, Slot }
 
 with Fs, Disk, FileInfo, FileControl = FakeDisk.new()

@@ -1,0 +1,95 @@
+pub module
+
+// The command line, and what each command does.
+import cli
+import error
+import io
+import system
+import matching/holds { Hold, Line, Name }
+import matching/scenes { Action, Change, Refusal, Scene, Slot }
+import storage/journal
+import ./operands { BadOperand }
+import ./reports
+
+// Logs which hand holds each prop in each take, and finds the lines where two takes match.
+// The record is kept in FOLDER. A HOLD is left, right, both or on:SURFACE.
+pub data Options { folder: cli.File, command: Command }
+
+pub Options is cli.Cli { folder as "FOLDER", command as "COMMAND" }
+
+pub type Command =
+  // add entries, each as PROP=HOLD
+  | log(scene: Text, take_name: Text, line: Line, holds: Operands)
+  | show(scene: Text, take_name: Text?)  // list a scene's entries, or one take's
+
+pub type Operands = List<Text> where it.size > 0
+
+data NothingLogged { subject: Text }
+
+fn changes_at(
+  take_name: Str,
+  line: Line,
+  typed: [Text],
+  action: fn(Hold) -> Action,
+) -> List<Change> {
+  known_as = operands.name("take", take_name)
+  operands.holds_by_prop(typed).map((prop, hold) => {
+    Change { slot: Slot { take_name: known_as, line, prop }, action: action(hold) }
+  })
+}
+
+// Returns the confirmation.
+fn save(folder: Path, scene_name: Name, changes: [Change]) -> Text {
+  journal.commit(folder, scene_name, changes)
+  changes.map(change => reports.confirmation(scene_name, change)).join("")
+}
+
+// Fails if the scene or one of the takes has no entries, which usually means that it was mistyped.
+fn load(folder: Path, scene_name: Name, take_names: [Name]) -> Scene {
+  scene = journal.load(folder, scene_name)
+  if scene.tracked_props().is_empty() { fail NothingLogged { subject: "scene {scene_name}" } }
+  if take_names.first_where(each => not scene.has_take(each)) is some(missing) {
+    fail NothingLogged { subject: "scene {scene_name}, take {missing}" }
+  }
+
+  scene
+}
+
+// Returns what to print.
+fn execute(folder: Path, command: Command) -> Text {
+  match command {
+    :log(scene, take_name, line, typed) => save(
+      folder,
+      operands.name("scene", scene),
+      changes_at(take_name, line, typed, hold => :log(hold)),
+    )
+    :show(scene, none) => reports.entries(load(folder, operands.name("scene", scene), []), none)
+    :show(scene, some(typed)) => {
+      take_name = operands.name("take", typed)
+      reports.entries(load(folder, operands.name("scene", scene), [take_name]), take_name)
+    }
+  }
+}
+
+fn report(exit_code: u8, message: Str) -> u8 {
+  io.report(exit_code, "cuts: {system.unquoted_line(message)}")
+}
+
+// Runs the command, and returns the exit code.
+pub fn run(folder: Path, command: Command) -> u8 {
+  output = execute(folder, command) catch failure {
+    return match failure {
+      Refusal(reason) => report(1, "nothing was saved. In {reports.refusal(reason)}")
+      NothingLogged(missing) => report(1, "nothing is logged for {missing.subject}")
+      BadOperand(bad) => report(2, bad.message)
+      error.Error(e) if e.had_no_effect() => report(3, e.operator_message())
+      error.Error(e) => report(3, "{e.operator_message()}. It may have been saved, so run it again")
+    }
+  }
+
+  io.write_stdout(output) catch e {
+    return report(4, "that was done, but its output was lost: {e}")
+  }
+
+  0
+}

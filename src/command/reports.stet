@@ -1,0 +1,46 @@
+// The words that the command prints.
+import unicode
+import matching/holds { Hold, Name }
+import matching/scenes { Action, Change, Refusal, Scene, Slot }
+
+fn place(slot: Slot) -> Text { "take {slot.take_name}, line {slot.line}: {slot.prop}" }
+
+internal fn confirmation(scene_name: Name, change: Change) -> Text {
+  where_it_is = "scene {scene_name}, {place(change.slot)}"
+  match change.action {
+    :log(hold) => "logged {where_it_is}={hold.text()}\n"
+    :correct(hold) => "corrected {where_it_is}={hold.text()}\n"
+    :retract => "retracted {where_it_is}\n"
+  }
+}
+
+internal fn refusal(reason: Refusal) -> Text {
+  match reason {
+    :already_logged(slot, hold) =>
+      "{place(slot)} is already {hold.text()}. To change it, use correct"
+    :not_logged(slot) => "{place(slot)} has no entry on that line"
+  }
+}
+
+// Lists the entries of one take, or of all of them, by take, line and prop.
+internal fn entries(scene: Scene, only_take: Name?) -> Text {
+  var found = List<(Slot, Hold)>()
+  for (take_name, prop), track in scene.tracks {
+    if only_take is some(wanted) and wanted != take_name { continue }
+    for entry in track.entries {
+      found.push((Slot { take_name, line: entry.line, prop }, entry.hold))
+    }
+  }
+
+  // Shorter names come first, so that take 9 is before take 10.
+  found.sort_by(
+    ((slot, _)) => (Str(slot.take_name).size, Str(slot.take_name), slot.line, Str(slot.prop))
+  )
+
+  var rows: List<List<Text>> = [["take", "line", "prop", "hold"]]
+  for (slot, hold) in found {
+    rows.push(["{slot.take_name}", "{slot.line}", "{slot.prop}", hold.text()])
+  }
+
+  unicode.format_table(rows, [])
+}
