@@ -83,3 +83,28 @@ test "mistyped operands are refused" with scenarios {
     expect_failure("show 12", 1, "nothing is logged for scene 12")
   })
 }
+
+test "the latest correction wins, and a retracted entry is gone" with scenarios {
+  with_tool(() => {
+    _ = cuts("log 12 1 3 cup=left key=left")
+    _ = cuts("correct 12 1 3 cup=right")
+    expect cuts("correct 12 1 3 cup=both") == "corrected scene 12, take 1, line 3: cup=both\n"
+    expect cuts("retract 12 1 3 key") == "retracted scene 12, take 1, line 3: key\n"
+    expect cuts("show 12") == "take  line  prop  hold\n1     3     cup   both\n"
+  })
+}
+
+test "only an entry that's there can be corrected or retracted" with scenarios {
+  with_tool(() => {
+    _ = cuts("log 12 1 3 cup=left")
+    for command in ["correct 12 1 4 cup=right", "retract 12 1 4 cup"] {
+      expect_failure(
+        command,
+        1,
+        "nothing was saved. In take 1, line 4: cup has no entry on that line",
+      )
+    }
+
+    expect cuts("show 12") == "take  line  prop  hold\n1     3     cup   left\n"
+  })
+}

@@ -19,8 +19,13 @@ pub Options is cli.Cli { folder as "FOLDER", command as "COMMAND" }
 
 pub type Command =
   // add entries, each as PROP=HOLD
-  | log(scene: Text, take_name: Text, line: Line, holds: Operands)
-  | show(scene: Text, take_name: Text?)  // list a scene's entries, or one take's
+  | log(scene: Text, take_name: Text, line: Line, entries: Operands)
+  // replace entries, each as PROP=HOLD
+  | correct(scene: Text, take_name: Text, line: Line, entries: Operands)
+  // remove an entry that was logged by mistake
+  | retract(scene: Text, take_name: Text, line: Line, prop: Text)
+  // list a scene's entries, or one take's
+  | show(scene: Text, take_name: Text?)
 
 pub type Operands = List<Text> where it.size > 0
 
@@ -39,7 +44,8 @@ fn changes_at(
 }
 
 // Returns the confirmation.
-fn save(folder: Path, scene_name: Name, changes: [Change]) -> Text {
+fn save(folder: Path, scene: Str, changes: [Change]) -> Text {
+  scene_name = operands.name("scene", scene)
   journal.commit(folder, scene_name, changes)
   changes.map(change => reports.confirmation(scene_name, change)).join("")
 }
@@ -58,11 +64,21 @@ fn load(folder: Path, scene_name: Name, take_names: [Name]) -> Scene {
 // Returns what to print.
 fn execute(folder: Path, command: Command) -> Text {
   match command {
-    :log(scene, take_name, line, typed) => save(
-      folder,
-      operands.name("scene", scene),
-      changes_at(take_name, line, typed, hold => :log(hold)),
-    )
+    :log(scene, take_name, line, typed) => {
+      save(folder, scene, changes_at(take_name, line, typed, hold => :log(hold)))
+    }
+    :correct(scene, take_name, line, typed) => {
+      save(folder, scene, changes_at(take_name, line, typed, hold => :correct(hold)))
+    }
+    :retract(scene, take_name, line, prop) => {
+      slot = Slot {
+        take_name: operands.name("take", take_name),
+        line,
+        prop: operands.name("prop", prop),
+      }
+
+      save(folder, scene, [Change { slot, action: :retract }])
+    }
     :show(scene, none) => reports.entries(load(folder, operands.name("scene", scene), []), none)
     :show(scene, some(typed)) => {
       take_name = operands.name("take", typed)
