@@ -108,3 +108,53 @@ test "only an entry that's there can be corrected or retracted" with scenarios {
     expect cuts("show 12") == "take  line  prop  hold\n1     3     cup   left\n"
   })
 }
+
+test "compare lists the matching spans, and follows a correction" with scenarios {
+  with_tool(() => {
+    _ = cuts("log 12 1 1 cup=left letter=on:desk")
+    _ = cuts("log 12 1 5 cup=right")
+    _ = cuts("log 12 1 9 letter=both")
+    _ = cuts("log 12 2 1 cup=left letter=on:desk")
+    _ = cuts("log 12 2 7 cup=right")
+    _ = cuts("log 12 2 9 letter=left")
+    _ = cuts("log 12 2 10 letter=both")
+    expect cuts("compare 12 1 2") == """
+      1-4     match
+      5-6     differ  cup (right / left)
+      7-8     match
+      9       differ  letter (both / left)
+      10-end  match
+
+      """
+    _ = cuts("correct 12 2 9 letter=both")
+    expect cuts("compare 12 2 1") == """
+      1-4    match
+      5-6    differ  cup (left / right)
+      7-end  match
+
+      """
+  })
+}
+
+test "compare names every prop that differs or isn't logged yet" with scenarios {
+  with_tool(() => {
+    _ = cuts("log 12 1 2 key=on:bar cup=left")
+    _ = cuts("log 12 2 3 key=on:sill cup=left")
+    expect cuts("compare 12 1 2") == """
+      1      differ  cup (not logged / not logged), key (not logged / not logged)
+      2      differ  cup (left / not logged), key (on:bar / not logged)
+      3-end  differ  key (on:bar / on:sill)
+
+      """
+  })
+}
+
+test "compare refuses a scene or a take that has no entries" with scenarios {
+  with_tool(() => {
+    _ = cuts("log 12 1 1 cup=left")
+    expect cuts("compare 12 1 1") == "1-end  match\n"
+    expect_failure("compare 12 1 2", 1, "nothing is logged for scene 12, take 2")
+    expect_failure("compare 12 3 1", 1, "nothing is logged for scene 12, take 3")
+    expect_failure("compare 13 1 2", 1, "nothing is logged for scene 13")
+  })
+}

@@ -7,6 +7,7 @@ import io
 import system
 import matching/holds { Hold, Line, Name }
 import matching/scenes { Action, Change, Refusal, Scene, Slot }
+import matching/spans { Takes }
 import storage/journal
 import ./operands { BadOperand }
 import ./reports
@@ -26,6 +27,8 @@ pub type Command =
   | retract(scene: Text, take_name: Text, line: Line, prop: Text)
   // list a scene's entries, or one take's
   | show(scene: Text, take_name: Text?)
+  // list the spans where two takes match, and the props that differ elsewhere
+  | compare(scene: Text, take_a: Text, take_b: Text)
 
 pub type Operands = List<Text> where it.size > 0
 
@@ -83,6 +86,11 @@ fn execute(folder: Path, command: Command) -> Text {
     :show(scene, some(typed)) => {
       take_name = operands.name("take", typed)
       reports.entries(load(folder, operands.name("scene", scene), [take_name]), take_name)
+    }
+    :compare(scene, a, b) => {
+      takes = Takes { a: operands.name("take", a), b: operands.name("take", b) }
+      loaded = load(folder, operands.name("scene", scene), [takes.a, takes.b])
+      reports.comparison(spans.compare(loaded, takes))
     }
   }
 }

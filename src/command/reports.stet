@@ -1,7 +1,8 @@
 // The words that the command prints.
 import unicode
-import matching/holds { Hold, Name }
+import matching/holds { Hold, Name, end_of_scene }
 import matching/scenes { Action, Change, Refusal, Scene, Slot }
+import matching/spans { Positions, Span }
 
 fn place(slot: Slot) -> Text { "take {slot.take_name}, line {slot.line}: {slot.prop}" }
 
@@ -40,6 +41,33 @@ internal fn entries(scene: Scene, only_take: Name?) -> Text {
   var rows: List<List<Text>> = [["take", "line", "prop", "hold"]]
   for (slot, hold) in found {
     rows.push(["{slot.take_name}", "{slot.line}", "{slot.prop}", hold.text()])
+  }
+
+  unicode.format_table(rows, [])
+}
+
+fn line_range(span: Span) -> Text {
+  if span.first == span.last { return "{span.first}" }
+  if span.last == end_of_scene { "{span.first}-end" } else { "{span.first}-{span.last}" }
+}
+
+fn position(hold: Hold?) -> Text { hold?.text() else "not logged" }
+
+fn difference(each: Positions) -> Text {
+  "{each.prop} ({position(each.in_a)} / {position(each.in_b)})"
+}
+
+// Gives each span a row.
+internal fn comparison(found: [Span]) -> Text {
+  var rows = List<List<Text>>()
+  for span in found {
+    rows.push(
+      if span.differences.is_empty() {
+        [line_range(span), "match"]
+      } else {
+        [line_range(span), "differ", span.differences.map(difference).join(", ")]
+      }
+    )
   }
 
   unicode.format_table(rows, [])
