@@ -1,5 +1,7 @@
 // These tests run the real main on a simulated machine.
-import server/scenarios { CommandResult, run_command }
+import server/scenarios {
+  CommandResult, check_all_or_nothing, check_concurrent, power_loss, run_command, set_disk_fault,
+}
 
 fn with_tool(steps: fn()) { scenarios.run(main, autostart: false, steps) }
 
@@ -156,5 +158,129 @@ test "compare refuses a scene or a take that has no entries" with scenarios {
     expect_failure("compare 12 1 2", 1, "nothing is logged for scene 12, take 2")
     expect_failure("compare 12 3 1", 1, "nothing is logged for scene 12, take 3")
     expect_failure("compare 13 1 2", 1, "nothing is logged for scene 13")
+  })
+}
+
+// Each kind of write, to follow `log_two_takes`.
+table Write | arguments: Str {
+  log       | "shoot log 12 1 5 cup=right key=on:bar"
+  correct   | "shoot correct 12 2 1 cup=both key=both"
+  retract   | "shoot retract 12 2 1 key"
+  rival_log | "shoot log 12 1 5 cup=both"
+  new_scene | "shoot log 13 1 1 hat=left bag=right"
+}
+
+const reads: List<Text> = ["shoot show 12", "shoot show 13", "shoot compare 12 1 2"]
+
+fn log_two_takes() {
+  _ = cuts("log 12 1 1 cup=left key=right")
+  _ = cuts("log 12 2 1 cup=right key=right")
+  _ = cuts("correct 12 2 1 cup=left")
+}
+
+test "whatever fails, a write is saved whole or not at all, and a confirmed one is kept"
+    with scenarios {
+  write = each(Write.all)
+  with_tool(() => {
+    log_two_takes()
+    check_all_or_nothing(write.arguments, reads: reads)
+  })
+}
+
+test "the first write to a new folder is saved whole or not at all" with scenarios {
+  with_tool(() => check_all_or_nothing("shoot log 12 1 1 cup=left key=right", reads: [
+    "shoot show 12",
+  ]))
+}
+
+test "two writes at once act as if one ran after the other" with scenarios {
+  (first, second) = (each(Write.all), each(Write.all))
+  with_tool(() => {
+    log_two_takes()
+
+    // The first is paused for longer than the second will wait. test/run.sh has shorter waits.
+    check_concurrent(first.arguments, second.arguments, reads: reads, busy: ["another process"])
+  })
+}
+
+test "a comparison sees all of a write or none of it" with scenarios {
+  write = each(Write.all)
+  with_tool(() => {
+    log_two_takes()
+    check_concurrent(write.arguments, "shoot compare 12 1 2", reads: reads)
+    check_concurrent("shoot compare 12 1 2", write.arguments, reads: reads)
+  })
+}
+
+test "a write that the disk refuses isn't confirmed, and harms nothing" with scenarios {
+  fault: scenarios.DiskFault = each(:full, :error)
+  with_tool(() => {
+    log_two_takes()
+    before = cuts("show 12")
+    set_disk_fault(fault)
+    outcome = run_command("shoot correct 12 1 1 cup=both")
+    expect outcome.exit_code == 3 and outcome.stdout == ""
+
+    set_disk_fault(:ok)
+    power_loss()
+    expect cuts("show 12") == before
+  })
+}
+
+table FewTakes | number: Int {
+  one          | 1
+  two          | 2
+}
+
+table FewHolds | text: Str {
+  left         | "left"
+  both         | "both"
+  bar          | "on:bar"
+}
+
+type Prop = cup | key
+type EarlyLine = Int where 1 <= it <= 3
+type Verb = log | correct | retract
+
+data Step {
+  verb: Verb,
+  in_take: FewTakes,
+  line: EarlyLine,
+  prop: Prop,
+  hold: FewHolds,
+  loses_power: Bool,
+}
+
+type Steps = List<Step> where it.size <= 20
+
+test "the record agrees with a model, through any power cuts between commands" (steps: Steps)
+    with scenarios {
+  with_tool(() => {
+    var model = Map<(Int, Int, Text), Text>()
+    for step in steps {
+      slot = (step.in_take.number, Int(step.line), Text(step.prop.name))
+      is_accepted = if step.verb is :log {
+        not model.has(slot) or model.get(slot) == step.hold.text
+      } else {
+        model.has(slot)
+      }
+
+      operand = if step.verb is :retract { slot.2 } else { "{slot.2}={step.hold.text}" }
+      outcome = run_command("shoot {step.verb.name} 12 {slot.0} {slot.1} {operand}")
+      expect outcome.exit_code == if is_accepted { 0 } else { 1 }
+      if is_accepted {
+        if step.verb is :retract {
+          _ = model.swap_remove(slot)
+        } else {
+          model[slot] = step.hold.text
+        }
+      }
+
+      if step.loses_power { power_loss() }
+    }
+
+    rows = run_command("shoot show 12").stdout.lines().map(row => row.words().list().join(" "))
+    expected = model.map((slot, hold) => "{slot.0} {slot.1} {slot.2} {hold}").sorted()
+    expect rows == if expected.is_empty() { [] } else { ["take line prop hold"] + expected }
   })
 }
