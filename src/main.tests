@@ -1,6 +1,7 @@
 // These tests run the real main on a simulated machine.
 import server/scenarios {
-  CommandResult, check_all_or_nothing, check_concurrent, power_loss, run_command, set_disk_fault,
+  CommandResult, check_all_or_nothing, check_concurrent, power_loss, read_file_bytes, remove_file,
+  run_command, set_disk_fault,
 }
 
 fn with_tool(steps: fn()) { scenarios.run(main, autostart: false, steps) }
@@ -282,5 +283,37 @@ test "the record agrees with a model, through any power cuts between commands" (
     rows = run_command("shoot show 12").stdout.lines().map(row => row.words().list().join(" "))
     expected = model.map((slot, hold) => "{slot.0} {slot.1} {slot.2} {hold}").sorted()
     expect rows == if expected.is_empty() { [] } else { ["take line prop hold"] + expected }
+  })
+}
+
+test "a scene that has lost one of its files doesn't pass for an empty one" with scenarios {
+  file = each("shoot/scene-12.0", "shoot/scene-12.1")
+  with_tool(() => {
+    log_two_takes()
+    remove_file(file)
+    expect run_command("shoot compare 12 1 2").exit_code == 3
+  })
+}
+
+test "correcting a mistyped scene doesn't create it" with scenarios {
+  with_tool(() => {
+    expect_failure(
+      "correct 21 1 1 cup=left",
+      1,
+      "nothing was saved. In take 1, line 1: cup has no entry on that line",
+    )
+    expect read_file_bytes("shoot/scene-21.0") is none
+  })
+}
+
+test "a scene can be read while its log is being created" with scenarios {
+  with_tool(() => {
+    check_concurrent("shoot log 12 1 1 cup=left", "shoot show 12", reads: ["shoot show 12"])
+  })
+}
+
+test "a read that a scene's first write overtakes isn't an error" with scenarios {
+  with_tool(() => {
+    check_concurrent("shoot show 12", "shoot log 12 1 1 cup=left", reads: ["shoot show 12"])
   })
 }

@@ -6,6 +6,7 @@ pub module
 import backoff
 import bytes { Bytes }
 import error
+import io
 import matching/holds { Name }
 import matching/scenes { Change, Scene }
 import server/wal
@@ -27,6 +28,14 @@ fn replay(edit scene: Scene, saved: [u8]) -> Bool {
 
 fn log_name(scene_name: Name) -> Text { "scene-{Text(scene_name).percent_encode()}" }
 
+// Returns whether either of the log's two files has anything in it.
+fn has_files(folder: Path, name: Str) -> Bool {
+  ["0", "1"].any(suffix => {
+    found = io.stat("{folder}/{name}.{suffix}") catch e { fail e.error() }
+    found is some(file) and file.size > 0
+  })
+}
+
 // Another command has the log for only a moment, so this tries again for about ten seconds.
 fn when_free<T>(attempt: fn() -> T fails error.Error) -> T fails error.Error {
   backoff.retry(
@@ -42,13 +51,12 @@ fn when_free<T>(attempt: fn() -> T fails error.Error) -> T fails error.Error {
 pub fn load(folder: Path, scene_name: Name) -> Scene {
   claim never uses files except [files.read]
 
+  name = log_name(scene_name)
+  if not has_files(folder, name) { return Scene.new() }
+
   when_free(() => {
     var scene = Scene.new()
-    wal.read(
-      folder,
-      log_name(scene_name),
-      saved => replay(edit scene, saved),
-    ) catch error.Error { cause: :missing, .. } {}
+    wal.read(folder, name, saved => replay(edit scene, saved))
     scene
   })
 }
@@ -59,10 +67,14 @@ pub fn commit(folder: Path, scene_name: Name, changes: [Change]) {
   claim before wal.BlockingLog.append(_, _) { Scene.after returned _ }
   claim if succeeds { wal.BlockingLog.append returned _ }
 
+  // Opening a log creates it, which a command that will be refused shouldn't do.
+  name = log_name(scene_name)
+  if not has_files(folder, name) { _ = Scene.new().after(changes) }
+
   var scene = Scene.new()
   var log = when_free(() => {
     scene = Scene.new()
-    wal.open_blocking(folder, log_name(scene_name), saved => replay(edit scene, saved))
+    wal.open_blocking(folder, name, saved => replay(edit scene, saved))
   })
 
   _ = scene.after(changes)
