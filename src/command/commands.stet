@@ -48,6 +48,8 @@ fn changes_at(
 
 // Returns the confirmation.
 fn save(folder: Path, scene: Str, changes: [Change]) -> Text {
+  claim if succeeds { journal.commit(changes: changes) returned _ }
+
   scene_name = operands.name("scene", scene)
   journal.commit(folder, scene_name, changes)
   changes.map(change => reports.confirmation(scene_name, change)).join("")
@@ -112,7 +114,7 @@ pub fn run(folder: Path, command: Command) -> u8 {
   }
 
   io.write_stdout(output) catch e {
-    return report(4, "that was done, but its output was lost: {e}")
+    return report(4, "the command finished, but its output was lost: {e}")
   }
 
   0

@@ -63,8 +63,13 @@ pub fn load(folder: Path, scene_name: Name) -> Scene {
 
 // Saves all of the changes, or fails if one is refused. They're on disk when this returns.
 pub fn commit(folder: Path, scene_name: Name, changes: [Change]) {
-  // Only changes that the scene accepted are saved.
-  claim before wal.BlockingLog.append(_, _) { Scene.after returned _ }
+  // What's saved is these changes, as one record, once the scene has accepted them.
+  claim before wal.BlockingLog.append(_, saved) {
+    bytes.try_decode<Record>(saved) is some(record) and record.changes == changes
+  }
+
+  claim before wal.BlockingLog.append(_, _) { last Scene.after returned _ }
+  claim wal.BlockingLog.append.calls.size <= 1
   claim if succeeds { wal.BlockingLog.append returned _ }
 
   // Opening a log creates it, which a command that will be refused shouldn't do.
