@@ -21,3 +21,20 @@
    an entry by accident.
 6. Once an entry or a correction is confirmed, no crash or dead battery loses or alters it. A
    command that wasn't confirmed is saved whole or not at all.
+
+## Other rules
+- Scenes, takes, props and surfaces are names. Case, extra spaces and the way an accent was typed
+  don't count, and names are printed in lower case. `3` and `03` are different takes.
+- A name can't be blank or have control characters, and a prop's can't have `=`. A scene's has to fit
+  in a file name.
+- Lines are whole numbers from 1, and can be logged in any order.
+- A command can't name one prop twice. If one of its entries is refused, none is saved.
+- Repeating a `log` or a `correct` succeeds. Repeating a `retract` is refused, as the entry is gone.
+- A take whose entries were all retracted is unknown again, and such a prop is no longer tracked.
+- Differing lines share a row while the same props are in the same places. Props are sorted by name,
+  and their places are in the order that the takes were given.
+- A scene's log is two files, scene-NAME.0 and scene-NAME.1, which only the user who created them can
+  read. Copy both. The scene's first entry prints a notice on standard error that they were created.
+- Corrected and retracted entries stay in the log's files, though no command shows them.
+- A write waits about ten seconds for another write to the same scene, and then exits with 3.
+- `show` and `compare` write nothing, and may see a change that hasn't been confirmed yet.
