@@ -29,6 +29,17 @@ pub fn Scene.hold_at(self, slot: Slot) -> Hold? {
   (try @tracks.get((slot.take_name, slot.prop))).hold_at(slot.line)
 }
 
+// A line has the state of its own entry, or else of the line before it in the same take.
+pub proof fn state_carries_forward(scene: Scene, slot: Slot) {
+  claim if scene.logged_at(slot) is some(hold) {
+    scene.hold_at(slot) == hold
+  } else if slot.line == 1 {
+    scene.hold_at(slot) is none
+  } else {
+    scene.hold_at(slot) == scene.hold_at(Slot { ..slot, line: slot.line - 1 })
+  }
+}
+
 // Returns the last line before the prop's next entry in the take.
 pub fn Scene.steady_through(self, slot: Slot) -> Line {
   claim result >= slot.line
