@@ -1,8 +1,10 @@
 // These tests run the real main on a simulated machine.
+import random
 import server/scenarios {
   CommandResult, check_all_or_nothing, check_concurrent, power_loss, read_file_bytes, remove_file,
   run_command, set_disk_fault,
 }
+import ./model { Edit, Model, Verb }
 
 fn with_tool(steps: fn()) { scenarios.run(main, autostart: false, steps) }
 
@@ -228,61 +230,133 @@ test "a write that the disk refuses isn't confirmed, and harms nothing" with sce
   })
 }
 
-table FewTakes | number: Int {
+// Some of these names begin with others, so that a mix-up shows.
+table FewScenes | text: Str {
+  twelve        | "12"
+  twelve_a      | "12a"
+}
+
+table FewTakes | text: Str {
+  one          | "1"
+  two          | "2"
+  ten          | "10"
+  pickup       | "10 pickup"
+}
+
+table FewLines | number: Int {
   one          | 1
   two          | 2
+  three        | 3
+  ten          | 10
 }
 
 table FewHolds | text: Str {
   left         | "left"
-  both         | "both"
   bar          | "on:bar"
+  both         | "both"
+  right        | "right"
+  bar_stool    | "on:bar stool"
 }
 
-type Prop = cup | key
-type EarlyLine = Int where 1 <= it <= 3
-type Verb = log | correct | retract
+type Prop = key | cup | hat | bag | cupcake
+type Operands = List<(Prop, FewHolds)> where 1 <= it.size <= 5
 
 data Step {
   verb: Verb,
+  scene: FewScenes,
   in_take: FewTakes,
-  line: EarlyLine,
-  prop: Prop,
-  hold: FewHolds,
+  line: FewLines,
+  operands: Operands,
+  other_take: FewTakes,  // to compare with afterward
   loses_power: Bool,
 }
 
 type Steps = List<Step> where it.size <= 20
 
+// Runs a command, typed in capitals after its verb, and expects these rows, or else a refusal.
+fn expect_rows(verb: Str, operands: [Text], expected: List<Text>?) {
+  typed = operands.map(operand => "'{operand.upper_ascii()}'").join(" ")
+  outcome = run_command("shoot {verb} {typed}")
+  rows = outcome.stdout.lines().map(row => row.words().list().join(" "))
+  exit_code = if expected is none { 1 } else { 0 }
+  expect (verb, typed, Int(outcome.exit_code), rows) == (verb, typed, exit_code, expected else [])
+}
+
+// Takes the step in the tool and in the model, and then compares two takes in both.
+fn check_step(edit record: Model, step: Step) {
+  (scene, take_name, other) = (step.scene.text, step.in_take.text, step.other_take.text)
+  var holds = Map
+    .of(step.operands, ((prop, hold)) => (Text(prop.name), Text(hold.text)))
+    .map((prop, hold) => (prop, hold))
+  if step.verb is :retract { holds.truncate(1) }
+
+  var operands: List<Text> = [scene, take_name, "{step.line.number}"]
+  for (prop, hold) in holds {
+    operands.push(if step.verb is :retract { prop } else { "{prop}={hold}" })
+  }
+
+  command = Edit { verb: step.verb, scene, take_name, line: step.line.number, holds }
+  expect_rows(step.verb.name, operands, record.write(command))
+  if step.loses_power { power_loss() }
+  expect_rows("compare", [scene, take_name, other], record.compare(scene, take_name, other))
+}
+
+fn check_entries(record: Model) {
+  for scene in FewScenes.all {
+    expect_rows("show", [scene.text], record.show(scene.text, none))
+    for take_name in FewTakes.all {
+      expect_rows("show", [scene.text, take_name.text], record.show(scene.text, take_name.text))
+    }
+  }
+}
+
 test "the record agrees with a model, through any power cuts between commands" (steps: Steps)
     with scenarios {
   with_tool(() => {
-    var model = Map<(Int, Int, Text), Text>()
-    for step in steps {
-      slot = (step.in_take.number, Int(step.line), Text(step.prop.name))
-      is_accepted = if step.verb is :log {
-        not model.has(slot) or model.get(slot) == step.hold.text
-      } else {
-        model.has(slot)
-      }
+    var record = Model {}
+    for step in steps { check_step(edit record, step) }
+    check_entries(record)
+  })
+}
 
-      operand = if step.verb is :retract { slot.2 } else { "{slot.2}={step.hold.text}" }
-      outcome = run_command("shoot {step.verb.name} 12 {slot.0} {slot.1} {operand}")
-      expect outcome.exit_code == if is_accepted { 0 } else { 1 }
-      if is_accepted {
-        if step.verb is :retract {
-          _ = model.swap_remove(slot)
-        } else {
-          model[slot] = step.hold.text
+// Draws a step that uses only the first few props and holds.
+fn draw_step(edit rng: random.Rng, props: Int, holds: Int) -> Step {
+  Step {
+    verb: :log,
+    scene: FewScenes.all[rng.below(2)],
+    in_take: FewTakes.all[rng.below(4)],
+    line: FewLines.all[rng.below(4)],
+    operands: List.filled_by(1 + rng.below(5), _ => {
+      (Prop.all[rng.below(props)], FewHolds.all[rng.below(holds)])
+    }),
+    other_take: FewTakes.all[rng.below(4)],
+    loses_power: rng.below(4) == 0,
+  }
+}
+
+// Generated steps seldom correct an entry that's there, or fill two takes enough for them to match.
+// So here half of the steps go back to an earlier one, and some days have very few props.
+test "a day of logging and correcting agrees with the model" (seed: u64) with scenarios {
+  set_time_limit(120s)
+  with_tool(() => {
+    var rng = random.new(seed), record = Model {}, earlier = List<Step>()
+    (props, holds) = (1 + rng.below(5), 2 + rng.below(4))
+    for _ in 0..40 {
+      var step = draw_step(edit rng, props, holds)
+      if rng.below(2) == 0 and rng.choice(earlier) is some(logged) {
+        step = Step {
+          ..logged,
+          verb: Verb.all[rng.below(3)],
+          operands: logged.operands.map(((prop, _)) => (prop, FewHolds.all[rng.below(holds)])),
+          other_take: step.other_take,
         }
       }
 
-      if step.loses_power { power_loss() }
+      check_step(edit record, step)
+      earlier.push(step)
     }
 
-    rows = run_command("shoot show 12").stdout.lines().map(row => row.words().list().join(" "))
-    expected = model.map((slot, hold) => "{slot.0} {slot.1} {slot.2} {hold}").sorted()
-    expect rows == if expected.is_empty() { [] } else { ["take line prop hold"] + expected }
+    check_entries(record)
   })
 }
 

@@ -1,0 +1,95 @@
+// A slow, plain version of the whole tool, for main.tests. It's written from SPEC.md and NOTES.md,
+// and uses none of the real code. Names are given to it as they're printed.
+
+pub type Verb = log | correct | retract
+
+// A command that writes. `holds` has a prop and its hold for each operand, and a retraction has one
+// operand, whose hold is ignored.
+pub data Edit { verb: Verb, scene: Text, take_name: Text, line: Int, holds: List<(Text, Text)> }
+
+pub data Entry { scene: Text, take_name: Text, line: Int, prop: Text, hold: Text }
+
+pub data Model { entries: List<Entry> = [] }
+
+fn Entry.is_named_by(self, command: Edit, prop: Str) -> Bool {
+  @scene == command.scene
+    and @take_name == command.take_name
+    and @line == command.line
+    and @prop == prop
+}
+
+fn Model.accepts(self, command: Edit) -> Bool {
+  command.holds.all(((prop, hold)) => {
+    had = @entries.first_where(entry => entry.is_named_by(command, prop))
+    if command.verb is :log { had is none or had?.hold == hold } else { had is not none }
+  })
+}
+
+// Returns the lines that confirm the command, or none if it's refused.
+pub fn Model.write(edit self, command: Edit) -> List<Text>? {
+  if not @accepts(command) { return none }
+
+  Edit { verb, scene, take_name, line, holds } = command
+  var confirmations = List<Text>()
+  for (prop, hold) in holds {
+    @entries.retain(entry => not entry.is_named_by(command, prop))
+    if verb is not :retract { @entries.push(Entry { scene, take_name, line, prop, hold }) }
+
+    place = "scene {scene}, take {take_name}, line {line}: {prop}"
+    confirmations.push(match verb {
+      :log => "logged {place}={hold}"
+      :correct => "corrected {place}={hold}"
+      :retract => "retracted {place}"
+    })
+  }
+
+  confirmations
+}
+
+// Returns the rows of `show`, with one space between cells, or none if there's nothing to show.
+pub fn Model.show(self, scene: Str, only_take: Str?) -> List<Text>? {
+  found = @entries
+    .filter(entry => entry.scene == scene and (only_take is none or only_take == entry.take_name))
+    .sorted_by(entry => (entry.take_name.size, entry.take_name[..], entry.line, entry.prop[..]))
+  if found.is_empty() { return none }
+
+  var rows: List<Text> = ["take line prop hold"]
+  for entry in found {
+    rows.push("{entry.take_name} {entry.line} {entry.prop} {entry.hold}")
+  }
+
+  rows
+}
+
+fn position(in_scene: [Entry], take_name: Str, prop: Str, line: Int) -> Text {
+  earlier = in_scene.filter(e => e.take_name == take_name and e.prop == prop and e.line <= line)
+  earlier.max_by(entry => entry.line)?.hold else "not logged"
+}
+
+fn verdict(in_scene: [Entry], a: Str, b: Str, line: Int) -> Text {
+  var differences = List<Text>()
+  for prop in Set.of(in_scene.map(entry => entry.prop)).keys().sorted() {
+    (in_a, in_b) = (position(in_scene, a, prop, line), position(in_scene, b, prop, line))
+    if in_a != in_b or in_a == "not logged" { differences.push("{prop} ({in_a} / {in_b})") }
+  }
+
+  if differences.is_empty() { "match" } else { "differ {differences.join(", ")}" }
+}
+
+// Returns the rows of `compare`, as `show` does, or none if either take has no entries.
+pub fn Model.compare(self, scene: Str, a: Str, b: Str) -> List<Text>? {
+  if @show(scene, a) is none or @show(scene, b) is none { return none }
+
+  in_scene = @entries.filter(entry => entry.scene == scene)
+  last_line = try in_scene.map(entry => entry.line).max()
+  var rows = List<Text>(), first = 1, said = verdict(in_scene, a, b, 1)
+  for line in 2..=last_line {
+    now = verdict(in_scene, a, b, line)
+    if now == said { continue }
+    rows.push(if first == line - 1 { "{first} {said}" } else { "{first}-{line - 1} {said}" })
+    (first, said) = (line, now)
+  }
+
+  rows.push("{first}-end {said}")
+  rows
+}
