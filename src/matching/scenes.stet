@@ -22,6 +22,11 @@ pub spec fn entry_after(had: Hold?, changes: [Change], slot: Slot) -> Hold? {
   }
 }
 
+pub proof fn changes_add_up(earlier: [Change], later: [Change], slot: Slot) {
+  claim entry_after(entry_after(none, earlier, slot), later, slot)
+    == entry_after(none, earlier + later, slot)
+}
+
 // A log needs a slot that's empty or says the same, and the other actions need an entry.
 spec fn is_allowed(action: Action, had: Hold?) -> Bool {
   match action {

@@ -8,7 +8,7 @@ import bytes { Bytes }
 import error
 import io
 import matching/holds { Name }
-import matching/scenes { Change, Scene }
+import matching/scenes { Change, Refusal, Scene, Slot, are_allowed, entry_after }
 import server/wal
 
 // One command's changes. They share a record so that a crash keeps all of them or none.
@@ -18,15 +18,36 @@ Record is Bytes { is_saved = true }
 
 claim every record: Record { bytes.try_decode<Record>(bytes.encode(record)) == record }
 
+// A scene as far as its log has been read. `history` has the changes of those records, in order.
+type Replay { scene: Scene = Scene.new(), history: ProofOnly<List<Change>> = proof_only([]) }
+  claim every slot: Slot { @scene.logged_at(slot) == entry_after(none, @history, slot) }
+
 // Returns false if the bytes aren't a record. It doesn't ask `Scene.refusal`, so that what was
 // confirmed once will still replay if those rules change.
-fn replay(edit scene: Scene, saved: [u8]) -> Bool {
+fn Replay.add(edit self, saved: [u8]) -> Bool {
+  claim if bytes.try_decode<Record>(saved) is some(record) {
+    result and @history == old @history + record.changes
+  } else {
+    not result and @history == old @history
+  }
+
   record = bytes.try_decode<Record>(saved) else return false
-  for change in record.changes { scene.apply(change) }
+  for at, change in record.changes {
+    invariant @history == old @history + record.changes[..at]
+    invariant every slot: Slot { @scene.logged_at(slot) == entry_after(none, @history, slot) }
+
+    @scene.apply(change)
+    @history = proof_only(@history + [change])
+  }
+
   true
 }
 
 fn log_name(scene_name: Name) -> Text { "scene-{Text(scene_name).percent_encode()}" }
+
+pub proof fn scenes_never_share_a_log(one: Name, other: Name) {
+  claim if log_name(one) == log_name(other) { one == other }
+}
 
 // Returns whether either of the log's two files has anything in it.
 fn has_files(folder: Path, name: Str) -> Bool {
@@ -47,41 +68,101 @@ fn when_free<T>(attempt: fn() -> T fails error.Error) -> T fails error.Error {
   )
 }
 
+// The replay has every record that was added, and nothing else.
+spec fn is_complete(replay: Replay) -> Bool {
+  (every Replay.add(so_far, _) returned _ { so_far.history.is_prefix_of(replay.history) })
+    and (replay.history.is_empty()
+      or any Replay.add(so_far, _) returned _ { so_far.history == replay.history })
+}
+
+// Replays the log as it is now, without locking it.
+fn read_log(folder: Path, name: Str) -> Replay fails error.Error {
+  claim before wal.read(from, named, _) { from == folder and named == name }
+  claim if succeeds { wal.read returned _ and is_complete(result) }
+
+  var replay = Replay {}
+  wal.read(folder, name, saved => {
+    claim any Replay.add(_, added) returned is_read { added == saved and is_read == result }
+
+    replay.add(saved)
+  })
+
+  replay
+}
+
+// Locks the log against other writers, creating it if it's missing, and replays it.
+fn open_log(folder: Path, name: Str) -> (wal.BlockingLog, Replay) fails error.Error {
+  claim before wal.open_blocking(from, named, _) { from == folder and named == name }
+  claim if succeeds { wal.open_blocking returned _ and is_complete(result.1) }
+
+  var replay = Replay {}
+  log = wal.open_blocking(folder, name, saved => {
+    claim any Replay.add(_, added) returned is_read { added == saved and is_read == result }
+
+    replay.add(saved)
+  })
+
+  (log, replay)
+}
+
 // Replays the scene's log, without writing anything. A scene that has no log is empty.
 pub fn load(folder: Path, scene_name: Name) -> Scene {
   claim never uses files except [files.read]
+  claim before read_log(from, name) { from == folder and name == log_name(scene_name) }
+  claim if succeeds {
+    if has_files(folder, log_name(scene_name)) returned false {
+      every slot: Slot { result.logged_at(slot) is none }
+    } else {
+      last read_log returned replay and identical(result, replay.scene)
+    }
+  }
 
   name = log_name(scene_name)
   if not has_files(folder, name) { return Scene.new() }
 
-  when_free(() => {
-    var scene = Scene.new()
-    wal.read(folder, name, saved => replay(edit scene, saved))
-    scene
-  })
+  when_free(() => read_log(folder, name)).scene
 }
 
 // Saves all of the changes, or fails if one is refused. They're on disk when this returns.
 pub fn commit(folder: Path, scene_name: Name, changes: [Change]) {
-  // What's saved is these changes, as one record, once the scene has accepted them.
+  // What's saved is these changes, as one record, in this scene's log.
+  claim before open_log(from, name) { from == folder and name == log_name(scene_name) }
   claim before wal.BlockingLog.append(_, saved) {
     bytes.try_decode<Record>(saved) is some(record) and record.changes == changes
   }
 
-  claim before wal.BlockingLog.append(_, _) { last Scene.after returned _ }
   claim wal.BlockingLog.append.calls.size <= 1
   claim if succeeds { wal.BlockingLog.append returned _ }
+
+  // The scene in the locked log has accepted them, and the entries that it then had are those that
+  // the log will replay to once it has the record.
+  claim before wal.BlockingLog.append(_, _) {
+    last Scene.after returned confirmed and any open_log returned (_, replay) {
+      are_allowed(replay.scene, changes) and every slot: Slot {
+        confirmed.logged_at(slot) == entry_after(none, replay.history + changes, slot)
+      }
+    }
+  }
+
+  // They're only refused if one isn't allowed, and then nothing is saved.
+  claim if fails Refusal(_) { wal.BlockingLog.append never called }
+  claim if fails Refusal(_) {
+    (has_files returned false and not are_allowed(Scene.new(), changes))
+      or any open_log returned (_, replay) { not are_allowed(replay.scene, changes) }
+  }
 
   // Opening a log creates it, which a command that will be refused shouldn't do.
   name = log_name(scene_name)
   if not has_files(folder, name) { _ = Scene.new().after(changes) }
 
-  var scene = Scene.new()
-  var log = when_free(() => {
-    scene = Scene.new()
-    wal.open_blocking(folder, name, saved => replay(edit scene, saved))
-  })
+  var (log, replay) = when_free(() => open_log(folder, name))
+  prove every slot: Slot {
+    entry_after(replay.scene.logged_at(slot), changes, slot)
+      == entry_after(none, replay.history + changes, slot)
+  } by {
+    scenes.changes_add_up(replay.history, changes, slot)
+  }
 
-  _ = scene.after(changes)
+  _ = replay.scene.after(changes)
   log.append(bytes.encode(Record { changes }))
 }

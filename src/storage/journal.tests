@@ -13,6 +13,18 @@ test "a commit is replayed, in its own scene only" {
   expect load("shoot", "12%2Fa").logged_at(cup) is none
 }
 
+test "every change in a record is replayed" {
+  key = Slot { ..cup, prop: "key" }
+  commit("shoot", "12", [cup, key].map(slot => Change { slot, action: :log(:left) }))
+  commit("shoot", "12", [
+    Change { slot: cup, action: :correct(:on("bar")) },
+    Change { slot: key, action: :retract },
+  ])
+
+  scene = load("shoot", "12")
+  expect scene.logged_at(cup) == :on("bar") and scene.logged_at(key) is none
+}
+
 test "if one change is refused, none is saved" {
   changes = [Change { slot: cup, action: :log(:left) }, Change { slot: cup, action: :log(:both) }]
   expect commit("shoot", "12", changes) fails scenes.Refusal(_)
