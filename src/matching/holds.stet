@@ -14,6 +14,13 @@ pub fn Name.read(typed: Str) -> Name? {
   Name.of(spelling)
 }
 
+// The names are sorted, and none is repeated.
+pub spec fn are_in_order(names: [Name]) -> Bool {
+  every j in 0..names.size {
+    every i in 0..j { Str(names[i]) < Str(names[j]) }
+  }
+}
+
 pub type Line = Int where it >= 1
 
 // Nothing records where a scene ends, so the highest line there can be stands for that.

@@ -1,7 +1,7 @@
 pub module
 
 // A scene's entries, and the rules for changing them.
-import ./holds { Hold, Line, Name, end_of_scene }
+import ./holds { Hold, Line, Name, are_in_order, end_of_scene }
 import ./tracks { Track }
 
 // What an entry is about. A scene has at most one entry for each.
@@ -173,7 +173,7 @@ pub fn Scene.tracked_props(self) -> List<Name> {
     any slot: Slot { slot.prop == prop and @logged_at(slot) is not none }
   }
 
-  claim every i in 1..result.size { Str(result[i - 1]) < Str(result[i]) }
+  claim are_in_order(result)
 
   proof first_entries_are_logged(self)
   logged = @tracks.filter_map((key, track) => if track.entries.is_empty() { none } else { key.1 })

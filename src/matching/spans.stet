@@ -1,7 +1,7 @@
 pub module
 
 // Compares two takes of a scene, line by line.
-import ./holds { Hold, Line, Name, end_of_scene }
+import ./holds { Hold, Line, Name, are_in_order, end_of_scene }
 import ./scenes { Scene, Slot }
 
 pub data Takes { a: Name, b: Name }
@@ -29,6 +29,13 @@ spec fn agrees(scene: Scene, takes: Takes, prop: Name, line: Line) -> Bool {
     and scene.hold_at(Slot { take_name: takes.b, line, prop }) == hold
 }
 
+// A cut on this line would make no tracked prop jump.
+spec fn is_safe_cut(scene: Scene, takes: Takes, line: Line) -> Bool {
+  every logged: Slot {
+    if scene.logged_at(logged) is not none { agrees(scene, takes, logged.prop, line) }
+  }
+}
+
 fn differences_at(scene: Scene, takes: Takes, props: [Name], line: Line) -> List<Positions> {
   // It names each prop that differs, and no other.
   claim every prop in props {
@@ -38,6 +45,14 @@ fn differences_at(scene: Scene, takes: Takes, props: [Name], line: Line) -> List
   claim every each in result {
     props.has(each.prop) and not agrees(scene, takes, each.prop, line)
   }
+
+  // It gives each one's place in the first take, and then in the second.
+  claim every each in result {
+    each.in_a == scene.hold_at(Slot { take_name: takes.a, line, prop: each.prop })
+      and each.in_b == scene.hold_at(Slot { take_name: takes.b, line, prop: each.prop })
+  }
+
+  claim if are_in_order(props) { are_in_order(result.map(each => each.prop)) }
 
   props.map(prop => positions(scene, takes, prop, line)).filter(each => not each.is_match())
 }
@@ -96,9 +111,22 @@ spec fn are_longest(spans: [Span]) -> Bool {
   every i in 1..spans.size { spans[i - 1].differences != spans[i].differences }
 }
 
+proof fn safe_cut_has_no_differences(scene: Scene, takes: Takes, props: [Name], line: Line) {
+  require every prop in props {
+    any slot: Slot { slot.prop == prop and scene.logged_at(slot) is not none }
+  }
+
+  claim if is_safe_cut(scene, takes, line) { differences_at(scene, takes, props, line).is_empty() }
+
+  if differences_at(scene, takes, props, line).first() is some(each) {
+    prove props.has(each.prop) and not agrees(scene, takes, each.prop, line)
+  }
+}
+
 // Divides the whole scene into spans, each as long as its differences stay the same. It steps from
 // entry to entry, so high line numbers cost nothing.
 pub fn compare(scene: Scene, takes: Takes) -> List<Span> {
+  claim terminates
   claim run_through(result, end_of_scene)
   claim are_exact(result, scene, takes, scene.tracked_props())
   claim are_longest(result)
@@ -116,12 +144,35 @@ pub fn compare(scene: Scene, takes: Takes) -> List<Span> {
     }
   }
 
+  // No safe cut is hidden from the editor, and no matching span runs into another.
+  claim every span in result {
+    every line: Line {
+      if span.first <= line <= span.last and is_safe_cut(scene, takes, line) {
+        span.differences.is_empty()
+      }
+    }
+  }
+
+  claim every i in 1..result.size {
+    not (result[i - 1].differences.is_empty() and result[i].differences.is_empty())
+  }
+
+  claim every span in result { are_in_order(span.differences.map(each => each.prop)) }
+
   props = scene.tracked_props()
+  prove every each: Line {
+    if is_safe_cut(scene, takes, each) { differences_at(scene, takes, props, each).is_empty() }
+  } by {
+    safe_cut_has_no_differences(scene, takes, props, each)
+  }
+
   var spans = List<Span>(), line: Line = 1
   loop {
+    decreases end_of_scene - line
     invariant run_through(spans, line - 1)
     invariant are_exact(spans, scene, takes, props)
     invariant are_longest(spans)
+    invariant every span in spans { are_in_order(span.differences.map(each => each.prop)) }
 
     last = steady_through(scene, takes, props, line)
     differences = differences_at(scene, takes, props, line)
