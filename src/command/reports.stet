@@ -3,6 +3,7 @@ import unicode
 import matching/holds { Hold, Name, end_of_scene }
 import matching/scenes { Action, Change, Refusal, Scene, Slot }
 import matching/spans { Positions, Span }
+import ./wording { difference_wording, is_row_for, lines_wording }
 
 fn place(slot: Slot) -> Text { "take {slot.take_name}, line {slot.line}: {slot.prop}" }
 
@@ -47,6 +48,8 @@ internal fn entries(scene: Scene, only_take: Name?) -> Text {
 }
 
 fn line_range(span: Span) -> Text {
+  claim result == lines_wording(span)
+
   if span.first == span.last { return "{span.first}" }
   if span.last == end_of_scene { "{span.first}-end" } else { "{span.first}-{span.last}" }
 }
@@ -54,21 +57,28 @@ fn line_range(span: Span) -> Text {
 fn position(hold: Hold?) -> Text { hold?.text() else "not logged" }
 
 fn difference(each: Positions) -> Text {
+  claim result == difference_wording(each)
+
   "{each.prop} ({position(each.in_a)} / {position(each.in_b)})"
+}
+
+fn row(span: Span) -> List<Text> {
+  claim is_row_for(result, span)
+
+  // The editor is never told to cut where a prop differs.
+  claim result.has("match") == span.differences.is_empty()
+
+  if span.differences.is_empty() { return [line_range(span), "match"] }
+  [line_range(span), "differ", span.differences.map(difference).join(", ")]
 }
 
 // Gives each span a row.
 internal fn comparison(found: [Span]) -> Text {
-  var rows = List<List<Text>>()
-  for span in found {
-    rows.push(
-      if span.differences.is_empty() {
-        [line_range(span), "match"]
-      } else {
-        [line_range(span), "differ", span.differences.map(difference).join(", ")]
-      }
-    )
+  claim any unicode.format_table(rows, _) returned laid_out {
+    result == laid_out
+      and rows.size == found.size
+      and every i, span in found { is_row_for(rows[i], span) }
   }
 
-  unicode.format_table(rows, [])
+  unicode.format_table(found.map(row), [])
 }
