@@ -3,11 +3,16 @@ import unicode
 import matching/holds { Hold, Name, end_of_scene }
 import matching/scenes { Action, Change, Refusal, Scene, Slot }
 import matching/spans { Positions, Span }
-import ./wording { difference_wording, is_row_for, lines_wording }
+import ./wording {
+  are_entries_of, confirmation_wording, difference_wording, is_entry_row, is_listed, is_row_for,
+  lines_wording,
+}
 
 fn place(slot: Slot) -> Text { "take {slot.take_name}, line {slot.line}: {slot.prop}" }
 
 internal fn confirmation(scene_name: Name, change: Change) -> Text {
+  claim result == confirmation_wording(scene_name, change)
+
   where_it_is = "scene {scene_name}, {place(change.slot)}"
   match change.action {
     :log(hold) => "logged {where_it_is}={hold.text()}\n"
@@ -24,12 +29,30 @@ internal fn refusal(reason: Refusal) -> Text {
   }
 }
 
-// Lists the entries of one take, or of all of them, by take, line and prop.
-internal fn entries(scene: Scene, only_take: Name?) -> Text {
+// Returns the entries of one take, or of all of them, by take, line and prop.
+fn sorted_entries(scene: Scene, only_take: Name?) -> List<(Slot, Hold)> {
+  claim are_entries_of(result, scene, only_take)
+
   var found = List<(Slot, Hold)>()
   for (take_name, prop), track in scene.tracks {
+    invariant every each in found { is_listed(scene, only_take, each.0, each.1) }
+    invariant every slot: Slot {
+      if scene.logged_at(slot) is some(hold)
+          and is_listed(scene, only_take, slot, hold)
+          and not _rest.has((slot.take_name, slot.prop)) {
+        found.has((slot, hold))
+      }
+    }
+
     if only_take is some(wanted) and wanted != take_name { continue }
-    for entry in track.entries {
+    spec before = found
+    for at, entry in track.entries {
+      invariant every each in found { is_listed(scene, only_take, each.0, each.1) }
+      invariant every each in before { found.has(each) }
+      invariant every done in track.entries[..at] {
+        found.has((Slot { take_name, line: done.line, prop }, done.hold))
+      }
+
       found.push((Slot { take_name, line: entry.line, prop }, entry.hold))
     }
   }
@@ -39,8 +62,27 @@ internal fn entries(scene: Scene, only_take: Name?) -> Text {
     ((slot, _)) => (Str(slot.take_name).size, Str(slot.take_name), slot.line, Str(slot.prop))
   )
 
+  found
+}
+
+// Gives each entry a row, under a heading.
+internal fn entries(scene: Scene, only_take: Name?) -> Text {
+  claim any sorted_entries(from, wanted) returned found {
+    identical(from, scene)
+      and wanted == only_take
+      and any unicode.format_table(rows, _) returned laid_out {
+        result == laid_out
+          and rows.size == found.size + 1
+          and every i, entry in found { is_entry_row(rows[i + 1], entry.0, entry.1) }
+      }
+  }
+
+  found = sorted_entries(scene, only_take)
   var rows: List<List<Text>> = [["take", "line", "prop", "hold"]]
-  for (slot, hold) in found {
+  for at, (slot, hold) in found {
+    invariant rows.size == at + 1
+    invariant every i in 0..at { is_entry_row(rows[i + 1], found[i].0, found[i].1) }
+
     rows.push(["{slot.take_name}", "{slot.line}", "{slot.prop}", hold.text()])
   }
 

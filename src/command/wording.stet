@@ -1,6 +1,7 @@
 // What the reports have to say, for their claims. None of this is built, and it calls none of the
 // code that it judges.
-import matching/holds { Hold, end_of_scene }
+import matching/holds { Hold, Name, end_of_scene }
+import matching/scenes { Change, Scene, Slot }
 import matching/spans { Positions, Span }
 
 internal spec fn hold_wording(hold: Hold?) -> [u8] {
@@ -37,5 +38,44 @@ internal spec fn is_row_for(cells: [Text], span: Span) -> Bool {
       and cells[0] == lines_wording(span)
       and cells[1] == "differ"
       and cells[2] == span.differences.map(each => difference_wording(each)).join(", ")
+  }
+}
+
+// The scene has this entry, in the take that was asked for, if one was.
+internal spec fn is_listed(scene: Scene, only_take: Name?, slot: Slot, hold: Hold) -> Bool {
+  scene.logged_at(slot) == hold and (only_take is none or only_take == slot.take_name)
+}
+
+// These are all such entries, and no others.
+internal spec fn are_entries_of(found: [(Slot, Hold)], scene: Scene, only_take: Name?) -> Bool {
+  (every each in found { is_listed(scene, only_take, each.0, each.1) }) and every slot: Slot {
+    if scene.logged_at(slot) is some(hold) and is_listed(scene, only_take, slot, hold) {
+      found.has((slot, hold))
+    }
+  }
+}
+
+internal spec fn is_entry_row(cells: [Text], slot: Slot, hold: Hold) -> Bool {
+  cells.size == 4
+    and cells[0] == Str(slot.take_name)
+    and cells[1] == signed_decimal(slot.line)
+    and cells[2] == Str(slot.prop)
+    and cells[3] == hold_wording(hold)
+}
+
+internal spec fn confirmation_wording(scene_name: Name, change: Change) -> [u8] {
+  slot = change.slot
+  place = "scene "
+    + Str(scene_name)
+    + ", take "
+    + Str(slot.take_name)
+    + ", line "
+    + signed_decimal(slot.line)
+    + ": "
+    + Str(slot.prop)
+  match change.action {
+    :log(hold) => "logged " + place + "=" + hold_wording(hold) + "\n"
+    :correct(hold) => "corrected " + place + "=" + hold_wording(hold) + "\n"
+    :retract => "retracted " + place + "\n"
   }
 }
