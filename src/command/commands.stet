@@ -11,6 +11,7 @@ import matching/spans { Takes }
 import storage/journal
 import ./operands { BadOperand }
 import ./reports
+import ./wording { confirmation_wording }
 
 // Logs which hand holds each prop in each take, and finds the lines where two takes match.
 // The record is kept in FOLDER. A HOLD is left, right, both or on:SURFACE.
@@ -33,6 +34,38 @@ pub type Command =
 pub type Operands = List<Text> where it.size > 0
 
 data NothingLogged { subject: Text }
+
+spec fn is_at(slot: Slot, typed_take: Str, line: Line) -> Bool {
+  Name.read(typed_take) == slot.take_name and slot.line == line
+}
+
+// The command was typed for this scene and these changes, one for each of its props.
+spec fn asks_for(command: Command, scene_name: Name, changes: [Change]) -> Bool {
+  match command {
+    :log(scene, take_name, line, typed) => Name.read(scene) == scene_name
+      and changes.size == typed.size
+      and every i, change in changes {
+        is_at(change.slot, take_name, line)
+          and change.action is :log(hold)
+          and operands.says(typed[i], change.slot.prop, hold)
+      }
+    :correct(scene, take_name, line, typed) => Name.read(scene) == scene_name
+      and changes.size == typed.size
+      and every i, change in changes {
+        is_at(change.slot, take_name, line)
+          and change.action is :correct(hold)
+          and operands.says(typed[i], change.slot.prop, hold)
+      }
+    :retract(scene, take_name, line, prop) => Name.read(scene) == scene_name
+      and changes.size == 1
+      and every change in changes {
+        is_at(change.slot, take_name, line)
+          and change.action is :retract
+          and Name.read(prop) == change.slot.prop
+      }
+    :show(_, _) | :compare(_, _, _) => false
+  }
+}
 
 fn changes_at(
   take_name: Str,
@@ -57,6 +90,14 @@ fn save(folder: Path, scene: Str, changes: [Change]) -> Text {
 
 // Fails if the scene or one of the takes has no entries, which usually means that it was mistyped.
 fn load(folder: Path, scene_name: Name, take_names: [Name]) -> Scene {
+  claim every journal.load(_, _) returned scene {
+    if scene.tracked_props().size > 0 and take_names.all(each => scene.has_take(each)) {
+      succeeds and identical(result, scene)
+    } else {
+      fails NothingLogged(_)
+    }
+  }
+
   scene = journal.load(folder, scene_name)
   if scene.tracked_props().is_empty() { fail NothingLogged { subject: "scene {scene_name}" } }
   if take_names.first_where(each => not scene.has_take(each)) is some(missing) {
@@ -68,6 +109,46 @@ fn load(folder: Path, scene_name: Name, take_names: [Name]) -> Scene {
 
 // Returns what to print.
 fn execute(folder: Path, command: Command) -> Text {
+  // What's saved is what was typed, all at once, and it's confirmed only after it's saved.
+  claim before journal.commit(into, scene_name, changes) {
+    into == folder and asks_for(command, scene_name, changes)
+  }
+
+  claim journal.commit.calls.size <= 1
+  claim if succeeds and command is :log(_, _, _, _) | :correct(_, _, _, _) | :retract(_, _, _, _) {
+    any journal.commit(_, scene_name, changes) returned _ {
+      result == changes.map(change => confirmation_wording(scene_name, change)).join("")
+    }
+  }
+
+  // What's compared is the two takes that were typed, in that order, in the scene that was typed.
+  claim if succeeds and command is :compare(scene, a, b) {
+    any journal.load(from, scene_name) returned loaded {
+      from == folder
+        and Name.read(scene) == scene_name
+        and any spans.compare(compared, takes) returned found {
+          identical(compared, loaded)
+            and Name.read(a) == takes.a
+            and Name.read(b) == takes.b
+            and loaded.has_take(takes.a)
+            and loaded.has_take(takes.b)
+            and result == reports.comparison(found)
+        }
+    }
+  }
+
+  claim if succeeds and command is :show(scene, typed_take) {
+    any journal.load(from, scene_name) returned loaded {
+      from == folder
+        and Name.read(scene) == scene_name
+        and if typed_take is some(typed) {
+          Name.read(typed) is some(take_name) and result == reports.entries(loaded, take_name)
+        } else {
+          result == reports.entries(loaded, none)
+        }
+    }
+  }
+
   match command {
     :log(scene, take_name, line, typed) => {
       save(folder, scene, changes_at(take_name, line, typed, hold => :log(hold)))

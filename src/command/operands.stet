@@ -5,14 +5,30 @@ internal data BadOperand { message: Text }
 
 // `kind` says what the name is for, such as "take".
 internal fn name(kind: Str, typed: Str) -> Name {
+  claim if Name.read(typed) is some(spelled) { succeeds and result == spelled } else { fails }
+
   Name.read(typed)
     else fail BadOperand { message: "a {kind}'s name can't be blank or have control characters" }
 }
 
+// The operand is PROP=HOLD, for this prop and this hold.
+internal spec fn says(operand: Str, prop: Name, hold: Hold) -> Bool {
+  (typed_prop, typed_hold) = operand.cut('=')
+  Name.read(typed_prop) == prop and typed_hold is some(typed) and Hold.read(typed) == hold
+}
+
 // Reads operands such as `cup=left`, which have to name different props.
 internal fn holds_by_prop(operands: [Text]) -> Map<Name, Hold> {
+  claim if succeeds {
+    result.size == operands.size
+      and every i, each in result.entry_list() { says(operands[i], each.key, each.value) }
+  }
+
   var found = Map<Name, Hold>()
-  for operand in operands {
+  for at, operand in operands {
+    invariant found.size == at
+    invariant every i, each in found.entry_list() { says(operands[i], each.key, each.value) }
+
     (typed_prop, typed_hold) = operand.cut('=')
     hold = Hold.read(typed_hold else "") else fail BadOperand {
       message: "\"{operand}\" should be PROP=left, PROP=right, PROP=both or PROP=on:SURFACE",
