@@ -8,6 +8,7 @@ import system
 import matching/holds { Hold, Line, Name }
 import matching/scenes { Action, Change, Refusal, Scene, Slot }
 import matching/spans { Takes }
+import server/wal
 import storage/journal
 import ./operands { BadOperand }
 import ./reports
@@ -184,6 +185,19 @@ fn report(exit_code: u8, message: Str) -> u8 {
 
 // Runs the command, and returns the exit code.
 pub fn run(folder: Path, command: Command) -> u8 {
+  // All that's printed is this command's output, once it has finished.
+  claim before execute(from, asked) { from == folder and asked == command }
+  claim execute.calls.size == 1
+  claim before io.write_stdout(printed) { last execute returned output and printed == output }
+  claim if result == 0 {
+    last execute returned output and io.printed() == output.bytes
+  }
+
+  claim never uses Stdout except [io.write_stdout]
+
+  // A command that's refused or mistyped saves nothing.
+  claim if result == 1 or result == 2 { wal.BlockingLog.append never called }
+
   output = execute(folder, command) catch failure {
     return match failure {
       Refusal(reason) => report(1, "nothing was saved. In {reports.refusal(reason)}")
