@@ -2,7 +2,7 @@
 import random
 import server/scenarios {
   CommandResult, check_all_or_nothing, check_concurrent, power_loss, read_file_bytes, remove_file,
-  run_command, set_disk_fault,
+  run_command, set_disk_fault, start_command, write_file,
 }
 import ./model { Edit, Model, Verb }
 
@@ -366,6 +366,59 @@ test "a scene that has lost one of its files doesn't pass for an empty one" with
     log_two_takes()
     remove_file(file)
     expect run_command("shoot compare 12 1 2").exit_code == 3
+  })
+}
+
+test "damage to a confirmed record stops each command, and isn't written over" with scenarios {
+  with_tool(() => {
+    _ = cuts("log 12 1 1 cup=on:first")
+    _ = cuts("log 12 2 1 cup=on:second")
+    _ = cuts("correct 12 2 1 cup=on:third")
+
+    // The record still decodes, so only the log's checksum can tell.
+    surface = each("first", "second", "third")
+    sound = read_file_bytes("shoot/scene-12.0") else []
+    damaged = sound.replace(surface, surface.upper_ascii())
+    expect damaged != sound
+    write_file("shoot/scene-12.0", damaged)
+
+    for command in ["show 12", "compare 12 1 2", "log 12 1 2 cup=left"] {
+      outcome = run_command("shoot {command}")
+      expect outcome.exit_code == 3 and outcome.stdout == ""
+    }
+
+    expect read_file_bytes("shoot/scene-12.0") == damaged
+  })
+}
+
+// The first release wrote these, with each kind of change and of hold. Don't write them again.
+const first_release_0: [u8] = embed "golden/first_release.0"
+const first_release_1: [u8] = embed "golden/first_release.1"
+
+test "a log from the first release is still found, replayed and added to" with scenarios {
+  with_tool(() => {
+    write_file("shoot/scene-caf%C3%A9%201%2Fa.0", first_release_0)
+    write_file("shoot/scene-caf%C3%A9%201%2Fa.1", first_release_1)
+    expect cuts("compare 'Caf\u{e9} 1/A' 1 2") == """
+      1-299    match
+      300-end  differ  cup (left / both)
+
+      """
+    _ = cuts("log 'Caf\u{e9} 1/A' 1 300 cup=both 'key=on:Side Table'")
+    expect cuts("compare 'Caf\u{e9} 1/A' 1 2") == "1-end  match\n"
+  })
+}
+
+test "a change whose confirmation is lost exits with 4, and can be repeated" with scenarios {
+  with_tool(() => {
+    log_two_takes()
+    writer = start_command("shoot log 12 3 1 cup=both")
+    writer.close_output()
+    expect writer.wait_for_exit(5s) == 4
+
+    power_loss()
+    expect cuts("show 12 3") == "take  line  prop  hold\n3     1     cup   both\n"
+    expect cuts("log 12 3 1 cup=both") == "logged scene 12, take 3, line 1: cup=both\n"
   })
 }
 
