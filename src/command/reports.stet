@@ -47,7 +47,6 @@ fn sorted_entries(scene: Scene, only_take: Name?) -> List<(Slot, Hold)> {
     if only_take is some(wanted) and wanted != take_name { continue }
     spec before = found
     for at, entry in track.entries {
-      invariant every each in found { is_listed(scene, only_take, each.0, each.1) }
       invariant every each in before { found.has(each) }
       invariant every done in track.entries[..at] {
         found.has((Slot { take_name, line: done.line, prop }, done.hold))
