@@ -43,6 +43,29 @@ test "entries are confirmed, and shown in order" with scenarios {
   })
 }
 
+test "lines are shown and compared in order, however high they are" with scenarios {
+  with_tool(() => {
+    for line in [9223372036854775807, 4294967296, 256, 99] { _ = cuts("log 12 1 {line} cup=left") }
+    _ = cuts("log 12 2 4294967296 cup=left")
+    _ = cuts("correct 12 1 9223372036854775807 cup=both")
+    expect cuts("show 12 1") == """
+      take  line                 prop  hold
+      1     99                   cup   left
+      1     256                  cup   left
+      1     4294967296           cup   left
+      1     9223372036854775807  cup   both
+
+      """
+    expect cuts("compare 12 1 2") == """
+      1-98                            differ  cup (not logged / not logged)
+      99-4294967295                   differ  cup (left / not logged)
+      4294967296-9223372036854775806  match
+      9223372036854775807             differ  cup (both / left)
+
+      """
+  })
+}
+
 test "only a scene's first entry says that its log is new" with scenarios {
   with_tool(() => {
     expect run_command("shoot log 12 1 1 cup=left").stderr

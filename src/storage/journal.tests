@@ -36,3 +36,15 @@ test "a record that can't be read is damage, and isn't skipped" {
   log.append("not a record")
   expect load("shoot", "12") fails error.Error { cause: :damaged, .. }
 }
+
+test "a commit waits about ten seconds for a locked log, and then saves nothing" {
+  rival = wal.open_blocking("shoot", log_name("12"), _ => true)
+  started = Clock.monotonic()
+  expect commit("shoot", "12", [Change { slot: cup, action: :log(:left) }]) fails error.Error {
+    cause: :busy,
+    ..,
+  }
+
+  expect 8s <= Clock.monotonic() - started <= 12s
+  expect rival.is_ok() and load("shoot", "12").logged_at(cup) is none
+}
