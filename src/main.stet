@@ -7,11 +7,12 @@ import storage/journal
 // Nothing else writes to the disk.
 claim never uses files except [files.read, journal.commit]
 
-// Nothing saves or prints except by way of the one command that was read, and the help.
+// Nothing saves or prints except by way of the command that was read, apart from the help.
 claim never uses journal.commit except [commands.run]
 claim never uses Stdout except [cli.read, cli.report, commands.run]
 
 fn main() -> u8 {
+  claim cli.read failed _ or commands.run called
   claim commands.run.calls.size <= 1
   claim before commands.run(folder, command) {
     any cli.read<commands.Options>(_, _, _, _, _) returned options {

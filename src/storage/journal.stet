@@ -127,6 +127,7 @@ pub fn load(folder: Path, scene_name: Name) -> Scene {
 // Saves all of the changes, or fails if one is refused. They're on disk when this returns.
 pub fn commit(folder: Path, scene_name: Name, changes: [Change]) {
   // What's saved is these changes, as one record, in this scene's log.
+  claim never uses wal.open_blocking except [open_log]
   claim before open_log(from, name) { from == folder and name == log_name(scene_name) }
   claim before wal.BlockingLog.append(_, saved) {
     bytes.try_decode<Record>(saved) is some(record) and record.changes == changes
