@@ -24,7 +24,8 @@
 
 ## Other rules
 - Scenes, takes, props and surfaces are names. Case, extra spaces and the way an accent was typed
-  don't count, and names are printed in lower case. `3` and `03` are different takes.
+  don't count, and names are printed in lower case. `3` and `03` are different takes. Every other
+  character counts, even an invisible one such as a zero-width space.
 - A name can't be blank or have control characters, and a prop's can't have `=`. A scene's has to fit
   in a file name.
 - Lines are whole numbers from 1, and can be logged in any order.

@@ -38,20 +38,48 @@ scene or take, 2 for a mistyped command, 3 if the record can't be read or writte
 output can't be written.
 
 ## What's proved
+**Matching**
 - A prop is where its most recent entry in that take put it.
-- Every tracked prop is in the same place in both takes on every line of a matching span.
+- A line is in a matching span exactly when every tracked prop is in the same place in both takes.
 - The spans run in order from line 1, with no gap or overlap, and each is as long as it can be.
-- Each of the other spans names all the tracked props that differ on its lines, and no others.
+- Each of the other spans names all the tracked props that differ on its lines, and no others. They
+  come once each, in order of name, with their place in each take.
+
+**The record**
 - A change sets or removes its own entry and no other, and `log` never alters an existing one.
-- Saving a command's changes succeeds only after the log has accepted them, as one record that
-  decodes to those same changes.
+- A command's changes are checked against the scene that's replayed from the log it saves to. They're
+  only refused if a `log` would replace an entry that says something else, or a `correct` or a
+  `retract` finds none. A command that's refused or mistyped saves no change.
+- A change is confirmed only after its scene's log has accepted it, in one record with the rest of its
+  command. No two scenes have the same name for their logs.
+- Given those records in order, replay rebuilds exactly the entries that the commands made, and so
+  every prop's state. It skips no record and no change.
+
+**The commands**
+- A command saves or reads the scene, takes, line, props and holds that it was given. `compare` keeps
+  its two takes in the order that they were typed.
+- `compare` has one row for each span, with its lines and either `match` or all of its differences.
+  `show` has a row for each entry that was asked for, and for nothing else. A confirmation names the
+  change that was saved.
+- Once a command has been read, that's all that goes to standard output.
+- The tool's own code doesn't panic, unless it runs out of memory or stack, and comparing ends.
 
 ## What's only tested
-- That replay rebuilds every confirmed entry and correction. The tests try a kill, a power cut and a
-  failing disk at each file operation of each kind of write, and run commands at the same time.
-- Reading the command line, the spelling of names, and printing the results.
-- Size. With 40,000 entries in one scene, logging or comparing takes about 15 ms. Other scenes add
+The proofs stop at the log's files, at the words of the command line, and at the cells of a table.
+- That the log gives back each record that it accepted, in order, and keeps other writers out. That's
+  the job of server/wal. The tests try a kill, a power cut and a failing disk at each file operation
+  of each kind of write, run commands at the same time, and replay a log from the first release.
+- Telling whether a scene has a log yet, and waiting for another writer.
+- Splitting up the command line, how a name or a hold is spelled, and that a well-formed command isn't
+  taken for a mistyped one.
+- Lining up the cells of a table, that `show` is sorted and has no row twice, and the error messages
+  and their exit codes.
+- The tool as a whole. Generated days of logging and correcting, with power cuts, have to print what a
+  slow, plain model does.
+- Size. With 40,000 entries in one scene, logging or comparing takes about 20 ms. Other scenes add
   nothing to that.
 
+## What's checked as it runs
 Damage is checked for whenever a log is read, and stops the command. But a log that has lost its end,
-as in a copy that was interrupted, looks like a crash, and opens without its last entries.
+as in a copy that was interrupted, looks like a crash, and opens without its last entries. So can
+damage to the last record, if a crash came just after it was saved.
