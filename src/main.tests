@@ -467,3 +467,10 @@ test "a read that a scene's first write overtakes isn't an error" with scenarios
     check_concurrent("shoot show 12", "shoot log 12 1 1 cup=left", reads: ["shoot show 12"])
   })
 }
+
+test "a scene can be started after one whose name adds a tilde to it" with scenarios {
+  with_tool(() => {
+    _ = cuts("log '12~' 1 1 cup=left")
+    expect cuts("log 12 1 1 cup=right") == "logged scene 12, take 1, line 1: cup=right\n"
+  })
+}
