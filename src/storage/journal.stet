@@ -50,6 +50,11 @@ pub proof fn scenes_never_share_a_log(one: Name, other: Name) {
   claim if log_name(one) == log_name(other) { one == other }
 }
 
+// server/wal keeps NAME~ for a copy of the log NAME, and won't start NAME while there's one.
+pub proof fn no_log_passes_for_a_copy(one: Name, other: Name) {
+  claim log_name(one) != log_name(other) + "~"
+}
+
 // Returns whether either of the log's two files has anything in it.
 fn has_files(folder: Path, name: Str) -> Bool {
   ["0", "1"].any(suffix => {

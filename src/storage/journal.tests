@@ -13,6 +13,27 @@ test "a commit is replayed, in its own scene only" {
   expect load("shoot", "12%2Fa").logged_at(cup) is none
 }
 
+// Each printable ASCII character, and the endings that a log's files have.
+fn endings() -> List<Text> {
+  List.filled_by(94, at => "{Char(u8(33 + at))}") + [".0", ".1", "~.0", ".end", ".torn", "%7e"]
+}
+
+test "a scene's log doesn't depend on which other scenes there are" {
+  longer = Name.read("12{each(endings())}") else panic("it's a name")
+  names: List<Name> = each(["12", longer], [longer, "12"])
+  for line in [1, 2] {
+    for name in names {
+      commit("shoot", name, [Change { slot: Slot { ..cup, line }, action: :log(:on(name)) }])
+    }
+  }
+
+  for name in names {
+    for line in [1, 2] {
+      expect load("shoot", name).logged_at(Slot { ..cup, line }) == :on(name)
+    }
+  }
+}
+
 test "every change in a record is replayed" {
   key = Slot { ..cup, prop: "key" }
   commit("shoot", "12", [cup, key].map(slot => Change { slot, action: :log(:left) }))
