@@ -36,6 +36,10 @@
   and their places are in the order that the takes were given.
 - A scene's log is two files, scene-NAME.0 and scene-NAME.1, which only the user who created them can
   read. Copy both. The scene's first entry prints a notice on standard error that they were created.
+- In those file names, each byte is written as %XX, apart from a to z, digits, `-`, `.` and `_`. A log
+  that the first release named with a `~` is still used. While scene-12~.0 is there, scene 12 can't be
+  started, so rename it and scene-12~.1 with `%7E` for the `~`. Ignore the error's advice to empty
+  the folder.
 - Corrected and retracted entries stay in the log's files, though no command shows them.
 - A write waits about ten seconds for another write to the same scene, and then exits with 3.
 - `show` and `compare` write nothing, and may see a change that hasn't been confirmed yet.

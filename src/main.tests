@@ -432,6 +432,16 @@ test "a log from the first release is still found, replayed and added to" with s
   })
 }
 
+test "a log that the first release named with a tilde keeps that name" with scenarios {
+  scene = each("12~", "12~13")
+  with_tool(() => {
+    write_file("shoot/scene-{scene}.0", first_release_0)
+    write_file("shoot/scene-{scene}.1", first_release_1)
+    _ = cuts("log '{scene}' 1 300 cup=both 'key=on:Side Table'")
+    expect cuts("compare '{scene}' 1 2") == "1-end  match\n"
+  })
+}
+
 test "a change whose confirmation is lost exits with 4, and can be repeated" with scenarios {
   with_tool(() => {
     log_two_takes()

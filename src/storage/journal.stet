@@ -44,10 +44,19 @@ fn Replay.add(edit self, saved: [u8]) -> Bool {
   true
 }
 
-fn log_name(scene_name: Name) -> Text { "scene-{Text(scene_name).percent_encode()}" }
+const unescaped = ascii_set_where(c => c is 'a'..='z' | 'A'..='Z' | '0'..='9' | '-' | '.' | '_')
 
-pub proof fn scenes_never_share_a_log(one: Name, other: Name) {
-  claim if log_name(one) == log_name(other) { one == other }
+fn log_name(scene_name: Name) -> Text { "scene-{Text(scene_name).percent_encode(unescaped)}" }
+
+// The first release didn't escape a tilde.
+fn old_log_name(scene_name: Name) -> Text { "scene-{Text(scene_name).percent_encode()}" }
+
+spec fn is_log_of(name: Str, scene_name: Name) -> Bool {
+  name == log_name(scene_name) or name == old_log_name(scene_name)
+}
+
+pub proof fn scenes_never_share_a_log(name: Str, one: Name, other: Name) {
+  claim if is_log_of(name, one) and is_log_of(name, other) { one == other }
 }
 
 // server/wal keeps NAME~ for a copy of the log NAME, and won't start NAME while there's one.
@@ -61,6 +70,15 @@ fn has_files(folder: Path, name: Str) -> Bool {
     found = io.stat("{folder}/{name}.{suffix}") catch e { fail e.error() }
     found is some(file) and file.size > 0
   })
+}
+
+// Returns the name of the scene's log, or the name that it will get. A log keeps the one it has.
+fn find_log(folder: Path, scene_name: Name) -> Text {
+  claim if succeeds { is_log_of(result, scene_name) }
+  claim if succeeds and result != log_name(scene_name) { has_files(folder, result) returned true }
+
+  old_name = old_log_name(scene_name)
+  if has_files(folder, old_name) { old_name } else { log_name(scene_name) }
 }
 
 // Another command has the log for only a moment, so this tries again for about ten seconds.
@@ -114,16 +132,23 @@ fn open_log(folder: Path, name: Str) -> (wal.BlockingLog, Replay) fails error.Er
 // Replays the scene's log, without writing anything. A scene that has no log is empty.
 pub fn load(folder: Path, scene_name: Name) -> Scene {
   claim never uses files except [files.read]
-  claim before read_log(from, name) { from == folder and name == log_name(scene_name) }
+  claim before read_log(from, name) {
+    from == folder and find_log(folder, scene_name) returned name
+  }
+
   claim if succeeds {
-    if has_files(folder, log_name(scene_name)) returned false {
-      every slot: Slot { result.logged_at(slot) is none }
-    } else {
-      last read_log returned replay and identical(result, replay.scene)
+    any find_log(from, scene) returned name {
+      from == folder
+        and scene == scene_name
+        and if last has_files(folder, name) returned false {
+          every slot: Slot { result.logged_at(slot) is none }
+        } else {
+          last read_log returned replay and identical(result, replay.scene)
+        }
     }
   }
 
-  name = log_name(scene_name)
+  name = find_log(folder, scene_name)
   if not has_files(folder, name) { return Scene.new() }
 
   when_free(() => read_log(folder, name)).scene
@@ -133,7 +158,10 @@ pub fn load(folder: Path, scene_name: Name) -> Scene {
 pub fn commit(folder: Path, scene_name: Name, changes: [Change]) {
   // What's saved is these changes, as one record, in this scene's log.
   claim never uses wal.open_blocking except [open_log]
-  claim before open_log(from, name) { from == folder and name == log_name(scene_name) }
+  claim before open_log(from, name) {
+    from == folder and find_log(folder, scene_name) returned name
+  }
+
   claim before wal.BlockingLog.append(_, saved) {
     bytes.try_decode<Record>(saved) is some(record) and record.changes == changes
   }
@@ -154,12 +182,12 @@ pub fn commit(folder: Path, scene_name: Name, changes: [Change]) {
   // They're only refused if one isn't allowed, and then nothing is saved.
   claim if fails Refusal(_) { wal.BlockingLog.append never called }
   claim if fails Refusal(_) {
-    (has_files returned false and not are_allowed(Scene.new(), changes))
+    (last has_files returned false and not are_allowed(Scene.new(), changes))
       or any open_log returned (_, replay) { not are_allowed(replay.scene, changes) }
   }
 
   // Opening a log creates it, which a command that will be refused shouldn't do.
-  name = log_name(scene_name)
+  name = find_log(folder, scene_name)
   if not has_files(folder, name) { _ = Scene.new().after(changes) }
 
   var (log, replay) = when_free(() => open_log(folder, name))
