@@ -484,3 +484,14 @@ test "a scene can be started after one whose name adds a tilde to it" with scena
     expect cuts("log 12 1 1 cup=right") == "logged scene 12, take 1, line 1: cup=right\n"
   })
 }
+
+const name_too_long =
+  "a scene's name is too long for a file name. Use a shorter one, such as its number"
+
+test "a scene's name that's too long is a mistyped command, and not a failing disk" with scenarios {
+  scene = each("a".repeat(247), "\u{43a}\u{443}\u{445}\u{43d}\u{44f}".repeat(9))
+  with_tool(() => {
+    log_two_takes()
+    expect_failure("log {scene} 1 1 cup=left", 2, name_too_long)
+  })
+}
