@@ -495,3 +495,26 @@ test "a scene's name that's too long is a mistyped command, and not a failing di
     expect_failure("log {scene} 1 1 cup=left", 2, name_too_long)
   })
 }
+
+// Each of these, with the bytes that it takes up in a file name.
+const letters: List<(Text, Int)> = [("a", 1), ("/", 3), ("~", 3), ("\u{43a}", 6), ("\u{53a8}", 9)]
+
+test "each command takes a scene's name of up to 246 bytes, and calls a longer one mistyped"
+    with scenarios {
+  (letter, letter_size) = each(letters)
+  size = each(245, 246, 247, 248, 1000)
+  scene = letter.repeat(size / letter_size) + "a".repeat(size % letter_size)
+  with_tool(() => {
+    log_two_takes()
+    for (verb, rest) in [
+      ("log", "1 1 cup=left"),
+      ("correct", "1 1 cup=both"),
+      ("show", ""),
+      ("compare", "1 1"),
+      ("retract", "1 1 cup"),
+    ] {
+      command = "{verb} '{scene}' {rest}"
+      if size <= 246 { _ = cuts(command) } else { expect_failure(command, 2, name_too_long) }
+    }
+  })
+}
