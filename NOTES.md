@@ -26,8 +26,9 @@
 - Scenes, takes, props and surfaces are names. Case, extra spaces and the way an accent was typed
   don't count, and names are printed in lower case. `3` and `03` are different takes. Every other
   character counts, even an invisible one such as a zero-width space.
-- A name can't be blank or have control characters, and a prop's can't have `=`. A scene's has to fit
-  in a file name.
+- A name can't be blank or have control characters, and a prop's can't have `=`.
+- A scene's name has to fit in 246 bytes of a file name, as it's escaped below. That's 246 letters
+  from a to z, 41 Russian ones or 27 Chinese characters. A longer one is a mistyped command.
 - Lines are whole numbers from 1, and can be logged in any order.
 - A command can't name one prop twice. If one of its entries is refused, none is saved.
 - Repeating a `log` or a `correct` succeeds. Repeating a `retract` is refused, as the entry is gone.

@@ -203,6 +203,12 @@ pub fn run(folder: Path, command: Command) -> u8 {
       Refusal(reason) => report(1, "nothing was saved. In {reports.refusal(reason)}")
       NothingLogged(missing) => report(1, "nothing is logged for {missing.subject}")
       BadOperand(bad) => report(2, bad.message)
+      journal.SceneNameTooLong(_) => {
+        report(
+          2,
+          "a scene's name is too long for a file name. Use a shorter one, such as its number",
+        )
+      }
       error.Error(e) if e.had_no_effect() => report(3, e.operator_message())
       error.Error(e) => report(3, "{e.operator_message()}. It may have been saved, so run it again")
     }

@@ -72,13 +72,22 @@ fn has_files(folder: Path, name: Str) -> Bool {
   })
 }
 
+// A file's name can have 255 bytes, and server/wal can't start a log unless NAME~.0 fits.
+const max_log_name_size = 252
+
+pub data SceneNameTooLong {}
+
 // Returns the name of the scene's log, or the name that it will get. A log keeps the one it has.
 fn find_log(folder: Path, scene_name: Name) -> Text {
   claim if succeeds { is_log_of(result, scene_name) }
   claim if succeeds and result != log_name(scene_name) { has_files(folder, result) returned true }
 
   old_name = old_log_name(scene_name)
-  if has_files(folder, old_name) { old_name } else { log_name(scene_name) }
+  if old_name.size <= max_log_name_size and has_files(folder, old_name) { return old_name }
+
+  name = log_name(scene_name)
+  if name.size > max_log_name_size { fail SceneNameTooLong {} }
+  name
 }
 
 // Another command has the log for only a moment, so this tries again for about ten seconds.
