@@ -137,6 +137,14 @@ test "only an entry that's there can be corrected or retracted" with scenarios {
   })
 }
 
+test "a retraction that's given PROP=HOLD doesn't say that the entry is gone" with scenarios {
+  with_tool(() => {
+    _ = cuts("log 12 1 3 cup=left")
+    expect_failure("retract 12 1 3 cup=left", 2, "\"cup=left\" should be just a prop, with no =")
+    expect cuts("show 12") == "take  line  prop  hold\n1     3     cup   left\n"
+  })
+}
+
 test "compare lists the matching spans, and follows a correction" with scenarios {
   with_tool(() => {
     _ = cuts("log 12 1 1 cup=left letter=on:desk")
