@@ -145,6 +145,21 @@ test "a retraction that's given PROP=HOLD doesn't say that the entry is gone" wi
   })
 }
 
+test "whatever retract takes for a prop can be logged, and then retracted" with scenarios {
+  pieces: List<Text> = ["", "cup", "=", "=left", "=on:bar", ":", ",", " "]
+  typed = "{each(pieces)}{each(pieces)}{each(pieces)}"
+  with_tool(() => {
+    retraction = "retract 12 1 3 '{typed}'"
+    exit_code = run_command("shoot {retraction}").exit_code
+    if exit_code == 2 { return }
+
+    expect exit_code == 1
+    _ = cuts("log 12 1 3 '{typed}=left'")
+    _ = cuts(retraction)
+    expect_failure("show 12", 1, "nothing is logged for scene 12")
+  })
+}
+
 test "compare lists the matching spans, and follows a correction" with scenarios {
   with_tool(() => {
     _ = cuts("log 12 1 1 cup=left letter=on:desk")
