@@ -161,7 +161,7 @@ fn execute(folder: Path, command: Command) -> Text {
       slot = Slot {
         take_name: operands.name("take", take_name),
         line,
-        prop: operands.name("prop", prop),
+        prop: operands.lone_prop(prop),
       }
 
       save(folder, scene, [Change { slot, action: :retract }])

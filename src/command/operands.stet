@@ -11,6 +11,17 @@ internal fn name(kind: Str, typed: Str) -> Name {
     else fail BadOperand { message: "a {kind}'s name can't be blank or have control characters" }
 }
 
+// Reads a prop that's typed without a hold.
+internal fn lone_prop(typed: Str) -> Name {
+  claim if succeeds { Name.read(typed) == result }
+
+  if typed.has('=') {
+    fail BadOperand { message: "\"{typed}\" should be just a prop, with no =" }
+  }
+
+  name("prop", typed)
+}
+
 // The operand is PROP=HOLD, for this prop and this hold.
 internal spec fn says(operand: Str, prop: Name, hold: Hold) -> Bool {
   (typed_prop, typed_hold) = operand.cut('=')
