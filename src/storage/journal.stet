@@ -178,6 +178,9 @@ pub fn commit(folder: Path, scene_name: Name, changes: [Change]) {
   claim wal.BlockingLog.append.calls.size <= 1
   claim if succeeds { wal.BlockingLog.append returned _ }
 
+  // It only adds to the log, and never rewrites or removes what was confirmed before.
+  claim never uses files except [files.read, wal.open_blocking, wal.BlockingLog.append]
+
   // The scene in the locked log has accepted them, and the entries that it then had are those that
   // the log will replay to once it has the record.
   claim before wal.BlockingLog.append(_, _) {
