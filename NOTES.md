@@ -8,7 +8,19 @@
 - **Which props are tracked?** Here, each prop that has an entry in any take of the scene. So a prop
   that's logged only in take 3 keeps takes 1 and 2 from matching, and is named as the reason.
 - **Where do a scene and a take end?** Nothing records that, so lines run from 1 and the last span
-  runs to `end`. A take that was cut short keeps its last states.
+  runs to `end`. A take that was cut short keeps its last states, so it can match on lines
+  that were never shot.
+- **Should a log that has lost its end be refused?** Here it opens without its last entries, as it
+  does after a crash. So an interrupted copy that lacks a correction can say `match` where the
+  original says `differ`, with no warning. To tell the two apart, each write would have to save the
+  log's length in a third file, at the cost of more syncs.
+- **Should `show` and `compare` wait for a write that's under way?** Here they don't, so they may see
+  a change that hasn't been confirmed yet. If that write then fails, the editor may have been told
+  `match` on the strength of it. If they waited, a stalled write would hold the editor up.
+- **Should repeating a `retract` succeed?** Here it's refused, as the entry is gone, so that a wrong
+  line is noticed. But after a crash, that refusal may be the only sign that the first one was saved.
+- **Should a surface's name be allowed to have `=`?** Here it is, so `hat=on:desk,key=right` is one
+  entry, on the surface `desk,key=right`. Its confirmation looks right, though the key isn't logged.
 
 ## Rules that must always hold
 1. If I'm told that a span matches, every tracked prop is in the same place in both takes on each of
@@ -24,14 +36,15 @@
 
 ## Other rules
 - Scenes, takes, props and surfaces are names. Case, extra spaces and the way an accent was typed
-  don't count, and names are printed in lower case. `3` and `03` are different takes. Every other
-  character counts, even an invisible one such as a zero-width space.
+  don't count, and names are printed in lower case. `3` and `03` are different takes. Case follows
+  Unicode's general rules, so `ß` is `ss`, and the Turkish `ı` isn't `I`. Every other character
+  counts, even an invisible one such as a zero-width space.
 - A name can't be blank or have control characters, and a prop's can't have `=`.
 - A scene's name has to fit in 246 bytes of a file name, as it's escaped below. That's 246 letters
   from a to z, 41 Russian ones or 27 Chinese characters. A longer one is a mistyped command.
 - Lines are whole numbers from 1, and can be logged in any order.
 - A command can't name one prop twice. If one of its entries is refused, none is saved.
-- Repeating a `log` or a `correct` succeeds. Repeating a `retract` is refused, as the entry is gone.
+- Repeating a `log` or a `correct` succeeds.
 - A take whose entries were all retracted is unknown again, and such a prop is no longer tracked.
 - Differing lines share a row while the same props are in the same places. Props are sorted by name,
   and their places are in the order that the takes were given.
@@ -43,4 +56,8 @@
   the folder.
 - Corrected and retracted entries stay in the log's files, though no command shows them.
 - A write waits about ten seconds for another write to the same scene, and then exits with 3.
-- `show` and `compare` write nothing, and may see a change that hasn't been confirmed yet.
+- `show` and `compare` write nothing.
+- Don't keep another record in a subfolder named `from`, which server/wal uses. A scene that's logged
+  there can't be started in the folder above.
+- Don't move or replace the folder during a write. The change may be confirmed, and be only in the
+  folder that was moved away.

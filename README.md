@@ -33,9 +33,9 @@ A HOLD is `left`, `right`, `both` or `on:SURFACE`. A prop is tracked if any take
 entry for it, and it doesn't match until both takes have logged it.
 
 A change is confirmed once its `logged`, `corrected` or `retracted` line is printed. If you didn't
-see that line, run the command again. The exit code is 1 if the change was refused or there's no such
-scene or take, 2 for a mistyped command, 3 if the record can't be read or written, and 4 if the
-output can't be written.
+see that line, run the command again. If a `retract` then says that there's no entry, the first one
+was saved. The exit code is 1 if the change was refused or there's no such scene or take, 2 for a
+mistyped command, 3 if the record can't be read or written, and 4 if the output can't be written.
 
 ## What's proved
 **Matching**
@@ -51,7 +51,9 @@ output can't be written.
   only refused if a `log` would replace an entry that says something else, or a `correct` or a
   `retract` finds none. A command that's refused or mistyped saves no change.
 - A change is confirmed only after its scene's log has accepted it, in one record with the rest of its
-  command. No two scenes have the same name for their logs.
+  command. The tool changes its files only by opening a log and adding to it.
+- No two scenes have the same name for their logs, and a new log's name is never one that server/wal
+  keeps for a copy of another.
 - Given those records in order, replay rebuilds exactly the entries that the commands made, and so
   every prop's state. It skips no record and no change.
 
@@ -69,7 +71,8 @@ The proofs stop at the log's files, at the words of the command line, and at the
 - That the log gives back each record that it accepted, in order, and keeps other writers out. That's
   the job of server/wal. The tests try a kill, a power cut and a failing disk at each file operation
   of each kind of write, run commands at the same time, and replay a log from the first release.
-- Telling whether a scene has a log yet, and waiting for another writer.
+- Finding a scene's log, or telling that it has none yet, and waiting for another writer.
+- That one scene's files don't get in the way of another's, and that a name fits in a file name.
 - Splitting up the command line, how a name or a hold is spelled, and that a well-formed command isn't
   taken for a mistyped one.
 - Lining up the cells of a table, that `show` is sorted and has no row twice, and the error messages
@@ -82,4 +85,5 @@ The proofs stop at the log's files, at the words of the command line, and at the
 ## What's checked as it runs
 Damage is checked for whenever a log is read, and stops the command. But a log that has lost its end,
 as in a copy that was interrupted, looks like a crash, and opens without its last entries. So can
-damage to the last record, if a crash came just after it was saved.
+damage to the last record, if a crash came just after it was saved. `show` and `compare` give no
+warning of either, and `compare` may then report a match that a lost correction had ruled out.
