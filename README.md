@@ -33,8 +33,8 @@ A HOLD is `left`, `right`, `both` or `on:SURFACE`. A prop is tracked if any take
 entry for it, and it doesn't match until both takes have logged it.
 
 A change is confirmed once its `logged`, `corrected` or `retracted` line is printed. If you didn't
-see that line, run the command again. If a `retract` then says that there's no entry, the first one
-was saved. The exit code is 1 if the change was refused or there's no such scene or take, 2 for a
+see that line, run the command again. A `retract` that had been saved is then refused, as its entry is
+gone. The exit code is 1 if the change was refused or there's no such scene or take, 2 for a
 mistyped command, 3 if the record can't be read or written, and 4 if the output can't be written.
 
 ## What's proved

@@ -33,8 +33,9 @@ fn Replay.add(edit self, saved: [u8]) -> Bool {
 
   record = bytes.try_decode<Record>(saved) else return false
   for at, change in record.changes {
-    // The scene and the history move together, one change at a time.
     invariant @history == old @history + record.changes[..at]
+
+    // The scene and the history move together, one change at a time.
     invariant every slot: Slot { @scene.logged_at(slot) == entry_after(none, @history, slot) }
 
     @scene.apply(change)
