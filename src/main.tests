@@ -112,6 +112,28 @@ test "mistyped operands are refused" with scenarios {
   })
 }
 
+fn expect_run_on(arguments: Str, entry: Str) {
+  expect_failure(
+    arguments,
+    2,
+    "in \"{entry}\", a surface can't have = or end in a comma. Separate entries with spaces",
+  )
+}
+
+test "a comma between two entries is a mistyped command" with scenarios {
+  with_tool(() => {
+    _ = cuts("log 12 1 1 hat=left key=left")
+    before = cuts("show 12")
+    for start in ["log 12 1 3", "correct 12 1 1"] {
+      expect_run_on("{start} hat=on:desk,key=right", "hat=on:desk,key=right")
+      expect_run_on("{start} hat=on:desk, key=right", "hat=on:desk,")
+      expect_run_on("{start} key=right 'hat=on:Desk, '", "hat=on:Desk, ")
+    }
+
+    expect cuts("show 12") == before
+  })
+}
+
 test "the latest correction wins, and a retracted entry is gone" with scenarios {
   with_tool(() => {
     _ = cuts("log 12 1 3 cup=left key=left")
