@@ -134,6 +134,51 @@ test "a comma between two entries is a mistyped command" with scenarios {
   })
 }
 
+// What might be typed between two entries. The quotes make them one operand with a space in it.
+const separators: List<Text> = [
+  " ",
+  ",",
+  ", ",
+  "', '",
+  "' '",
+  " , ",
+  ",, ",
+  ";",
+  "/",
+  "\u{3001}",
+  "",
+]
+
+test "entries that are typed together are each saved as they were meant, or else none is"
+    with scenarios {
+  (verb, separator) = (each("log", "correct"), each(separators))
+  (hat, key) = (each("left", "on:desk", "on:desk,top"), each("right", "on:bar"))
+  with_tool(() => {
+    _ = cuts("log 12 1 1 hat=both key=both")
+    before = cuts("show 12")
+    line = if verb == "log" { 3 } else { 1 }
+    outcome = run_command("shoot {verb} 12 1 {line} hat={hat}{separator}key={key}")
+    if separator != " " and outcome.exit_code == 2 {
+      expect outcome.stdout == "" and cuts("show 12") == before
+      return
+    }
+
+    rows = cuts("show 12").lines().map(row => row.words().list().join(" "))
+    expect outcome.exit_code == 0
+    expect rows.has("1 {line} hat {hat}") and rows.has("1 {line} key {key}")
+  })
+}
+
+test "any other comma is part of a surface's name" with scenarios {
+  surface = each("desk, top drawer", "desk,top", ",desk", "desk,,2")
+  with_tool(() => {
+    expect cuts("log 12 1 3 'hat=on:{surface}'")
+      == "logged scene 12, take 1, line 3: hat=on:{surface}\n"
+    expect cuts("correct 12 1 3 'hat=on:a {surface}'")
+      == "corrected scene 12, take 1, line 3: hat=on:a {surface}\n"
+  })
+}
+
 test "the latest correction wins, and a retracted entry is gone" with scenarios {
   with_tool(() => {
     _ = cuts("log 12 1 3 cup=left key=left")

@@ -122,6 +122,15 @@ fn execute(folder: Path, command: Command) -> Text {
     }
   }
 
+  // No surface that's saved has swallowed the next entry, or the comma before it.
+  claim before journal.commit(_, _, changes) {
+    every change in changes {
+      if change.action is :log(:on(surface)) | :correct(:on(surface)) {
+        not Str(surface).has('=') and not Str(surface).ends_with(",")
+      }
+    }
+  }
+
   // What's compared is the two takes that were typed, in that order, in the scene that was typed.
   claim if succeeds and command is :compare(scene, a, b) {
     any journal.load(from, scene_name) returned loaded {
