@@ -19,8 +19,9 @@
   `match` on the strength of it. If they waited, a stalled write would hold the editor up.
 - **Should repeating a `retract` succeed?** Here it's refused, as the entry is gone, so that a wrong
   line is noticed. But after a crash, that refusal may be the only sign that the first one was saved.
-- **Should a surface's name be allowed to have `=`?** Here it is, so `hat=on:desk,key=right` is one
-  entry, on the surface `desk,key=right`. Its confirmation looks right, though the key isn't logged.
+- **Should other stray marks between entries be refused too?** Here they aren't. `hat=on:desk ,key=right`
+  logs a prop named `,key`, and leaves the key where it was. `hat=on:desk; key=right` puts the hat on
+  `desk;`, and a comma that isn't ASCII, such as `，`, does likewise.
 
 ## Rules that must always hold
 1. If I'm told that a span matches, every tracked prop is in the same place in both takes on each of
@@ -40,6 +41,9 @@
   Unicode's general rules, so `ß` is `ss`, and the Turkish `ı` isn't `I`. Every other character
   counts, even an invisible one such as a zero-width space.
 - A name can't be blank or have control characters, and a prop's can't have `=`.
+- A surface that has `=` or ends in a comma is only refused when it's typed, and spaces after that
+  comma don't count. A record that already has one still shows and compares it, and the entry can be
+  corrected or retracted.
 - A scene's name has to fit in 246 bytes of a file name, as it's escaped below. That's 246 letters
   from a to z, 41 Russian ones or 27 Chinese characters. A longer one is a mistyped command.
 - Lines are whole numbers from 1, and can be logged in any order.

@@ -29,8 +29,11 @@ A prop stays where it was last logged, so the last command prints:
 | `show SCENE [TAKE]` | Lists the entries. |
 | `compare SCENE TAKE TAKE` | Lists the spans that match, and the props that differ on the other lines. |
 
-A HOLD is `left`, `right`, `both` or `on:SURFACE`. A prop is tracked if any take of the scene has an
-entry for it, and it doesn't match until both takes have logged it.
+A HOLD is `left`, `right`, `both` or `on:SURFACE`. Separate entries with spaces. A surface that has `=`
+or ends in a comma is a mistyped command, but other commas are fine, as in `'hat=on:desk, top drawer'`.
+
+A prop is tracked if any take of the scene has an entry for it, and it doesn't match until both takes
+have logged it.
 
 A change is confirmed once its `logged`, `corrected` or `retracted` line is printed. If you didn't
 see that line, run the command again. A `retract` that had been saved is then refused, as its entry is
@@ -60,6 +63,7 @@ mistyped command, 3 if the record can't be read or written, and 4 if the output 
 **The commands**
 - A command saves or reads the scene, takes, line, props and holds that it was given. `compare` keeps
   its two takes in the order that they were typed.
+- No command saves a surface that has `=` or ends in a comma.
 - `compare` has one row for each span, with its lines and either `match` or all of its differences.
   `show` has a row for each entry that was asked for, and for nothing else. A confirmation names the
   change that was saved.

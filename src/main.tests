@@ -532,6 +532,37 @@ test "a log that the first release named with a tilde keeps that name" with scen
   })
 }
 
+// This was written while a surface could still have = or end in a comma, so it can't be made again.
+const run_on_surfaces_0: [u8] = embed "golden/run_on_surfaces.0"
+const run_on_surfaces_1: [u8] = embed "golden/run_on_surfaces.1"
+
+test "a surface that can no longer be typed is still shown, compared and mended" with scenarios {
+  with_tool(() => {
+    write_file("shoot/scene-12.0", run_on_surfaces_0)
+    write_file("shoot/scene-12.1", run_on_surfaces_1)
+    expect cuts("show 12") == """
+      take  line  prop  hold
+      1     1     hat   left
+      1     1     key   left
+      1     3     hat   on:desk,key=right
+      2     1     hat   left
+      2     1     key   left
+      2     3     hat   on:desk,
+      2     3     key   right
+
+      """
+    expect cuts("compare 12 1 2") == """
+      1-2    match
+      3-end  differ  hat (on:desk,key=right / on:desk,), key (left / right)
+
+      """
+    _ = cuts("retract 12 1 3 hat")
+    _ = cuts("log 12 1 3 hat=on:desk key=right")
+    _ = cuts("correct 12 2 3 hat=on:desk")
+    expect cuts("compare 12 1 2") == "1-end  match\n"
+  })
+}
+
 test "a change whose confirmation is lost exits with 4, and can be repeated" with scenarios {
   with_tool(() => {
     log_two_takes()

@@ -28,6 +28,12 @@ internal spec fn says(operand: Str, prop: Name, hold: Hold) -> Bool {
   Name.read(typed_prop) == prop and typed_hold is some(typed) and Hold.read(typed) == hold
 }
 
+// A surface's name runs to the end of its operand, so it takes in an entry that follows a comma.
+// This isn't a rule of Hold or Name, since older records have such surfaces and have to open.
+fn runs_on(hold: Hold) -> Bool {
+  hold is :on(surface) and (Str(surface).has('=') or Str(surface).ends_with(","))
+}
+
 // Reads operands such as `cup=left`, which have to name different props.
 internal fn holds_by_prop(operands: [Text]) -> Map<Name, Hold> {
   claim if succeeds {
@@ -43,6 +49,13 @@ internal fn holds_by_prop(operands: [Text]) -> Map<Name, Hold> {
     (typed_prop, typed_hold) = operand.cut('=')
     hold = Hold.read(typed_hold else "") else fail BadOperand {
       message: "\"{operand}\" should be PROP=left, PROP=right, PROP=both or PROP=on:SURFACE",
+    }
+
+    if runs_on(hold) {
+      fail BadOperand {
+        message: "in \"{operand}\", a surface can't have = or end in a comma. "
+          + "Separate entries with spaces",
+      }
     }
 
     prop = name("prop", typed_prop)
