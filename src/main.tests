@@ -267,6 +267,48 @@ test "compare names every prop that differs or isn't logged yet" with scenarios 
   })
 }
 
+test "a prop that hasn't come in yet doesn't hide a match, and gets a note" with scenarios {
+  with_tool(() => {
+    for take_name in [1, 2] {
+      _ = cuts("log 12 {take_name} 1 cup=left")
+      _ = cuts("log 12 {take_name} 18 letter=right")
+    }
+
+    expect cuts("compare 12 1 2") == """
+      1-end  match
+      note: letter is not logged in either take before line 18
+
+      """
+  })
+}
+
+test "a prop is left out only after the first entry, and until either take logs it" with scenarios {
+  with_tool(() => {
+    for take_name in [1, 2] {
+      _ = cuts("log 12 {take_name} 3 cup=left")
+      _ = cuts("log 12 {take_name} 8 letter=right")
+    }
+
+    _ = cuts("log 12 5 1 mgu=right")
+    expect_run_on("log 12 1 5 cup=right hat=on:desk,key=right", "hat=on:desk,key=right")
+    expect cuts("compare 12 1 2") == """
+      1-2    differ  cup (not logged / not logged), letter (not logged / not logged), mgu (not logged / not logged)
+      3-end  match
+      note: letter is not logged in either take before line 8
+      note: mgu is not logged in either take
+
+      """
+    expect cuts("compare 12 1 5") == """
+      1-2    differ  mgu (not logged / right)
+      3-7    differ  cup (left / not logged), mgu (not logged / right)
+      8-end  differ  cup (left / not logged), letter (right / not logged), mgu (not logged / right)
+      note: cup is not logged in either take before line 3
+      note: letter is not logged in either take before line 8
+
+      """
+  })
+}
+
 test "compare refuses a scene or a take that has no entries" with scenarios {
   with_tool(() => {
     _ = cuts("log 12 1 1 cup=left")
