@@ -66,9 +66,19 @@ fn position(in_scene: [Entry], take_name: Str, prop: Str, line: Int) -> Text {
   earlier.max_by(entry => entry.line)?.hold else "not logged"
 }
 
+fn tracked(in_scene: [Entry]) -> List<Text> {
+  Set.of(in_scene.map(entry => entry.prop)).keys().sorted()
+}
+
+fn is_left_out(in_scene: [Entry], a: Str, b: Str, prop: Str, line: Int) -> Bool {
+  so_far = in_scene.filter(e => (e.take_name == a or e.take_name == b) and e.line <= line)
+  not so_far.is_empty() and so_far.all(entry => entry.prop != prop)
+}
+
 fn verdict(in_scene: [Entry], a: Str, b: Str, line: Int) -> Text {
   var differences = List<Text>()
-  for prop in Set.of(in_scene.map(entry => entry.prop)).keys().sorted() {
+  for prop in tracked(in_scene) {
+    if is_left_out(in_scene, a, b, prop, line) { continue }
     (in_a, in_b) = (position(in_scene, a, prop, line), position(in_scene, b, prop, line))
     if in_a != in_b or in_a == "not logged" { differences.push("{prop} ({in_a} / {in_b})") }
   }
@@ -76,7 +86,23 @@ fn verdict(in_scene: [Entry], a: Str, b: Str, line: Int) -> Text {
   if differences.is_empty() { "match" } else { "differ {differences.join(", ")}" }
 }
 
-// Returns the rows of `compare`, as `show` does, or none if either take has no entries.
+fn notes(in_scene: [Entry], a: Str, b: Str, last_line: Int) -> List<Text> {
+  var found = List<Text>()
+  for prop in tracked(in_scene) {
+    var left_out_on = List<Int>()
+    for line in 1..=last_line {
+      if is_left_out(in_scene, a, b, prop, line) { left_out_on.push(line) }
+    }
+
+    latest = left_out_on.last() else continue
+    until = if latest == last_line { "" } else { " before line {latest + 1}" }
+    found.push("note: {prop} is not logged in either take{until}")
+  }
+
+  found
+}
+
+// Returns the rows and notes of `compare`, as `show` does, or none if either take has no entries.
 pub fn Model.compare(self, scene: Str, a: Str, b: Str) -> List<Text>? {
   if @show(scene, a) is none or @show(scene, b) is none { return none }
 
@@ -91,5 +117,5 @@ pub fn Model.compare(self, scene: Str, a: Str, b: Str) -> List<Text>? {
   }
 
   rows.push("{first}-end {said}")
-  rows
+  rows + notes(in_scene, a, b, last_line)
 }

@@ -29,10 +29,20 @@ spec fn agrees(scene: Scene, takes: Takes, prop: Name, line: Line) -> Bool {
     and scene.hold_at(Slot { take_name: takes.b, line, prop }) == hold
 }
 
-// A cut on this line would make no tracked prop jump.
+// One of the takes has logged the prop, on this line or an earlier one.
+spec fn has_come_in(scene: Scene, takes: Takes, prop: Name, line: Line) -> Bool {
+  scene.hold_at(Slot { take_name: takes.a, line, prop }) is not none
+    or scene.hold_at(Slot { take_name: takes.b, line, prop }) is not none
+}
+
+spec fn has_begun(scene: Scene, takes: Takes, line: Line) -> Bool {
+  any prop: Name { has_come_in(scene, takes, prop, line) }
+}
+
+// Some prop has come in by this line, and a cut would make none of those that have jump.
 spec fn is_safe_cut(scene: Scene, takes: Takes, line: Line) -> Bool {
-  every logged: Slot {
-    if scene.logged_at(logged) is not none { agrees(scene, takes, logged.prop, line) }
+  has_begun(scene, takes, line) and every prop: Name {
+    if has_come_in(scene, takes, prop, line) { agrees(scene, takes, prop, line) }
   }
 }
 

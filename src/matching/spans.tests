@@ -80,14 +80,37 @@ fn model_hold(log: [Logged], take_name: FewTakes, prop: FewProps, line: Int) -> 
   none
 }
 
+fn scene_from(log: [Logged]) -> Scene {
+  scene_of(log.map(e => (e.take_name.text, Line(e.line), e.prop.text, e.hold.hold)))
+}
+
+test "an entry can't change which lines match in other takes, or before its own line" (
+  log: List<Logged>,
+  line: EarlyLine,
+  hold: FewHolds,
+) {
+  (take_name, prop): (Name, Name) = (each("1", "2", "3"), each("cup", "hat"))
+  before = scene_from(log)
+  if not before.has_take("1") or not before.has_take("2") { return }
+
+  var after = copy before
+  after.apply(Change { slot: Slot { take_name, line, prop }, action: :log(hold.hold) })
+  for each_line in 1..=7 {
+    if take_name != "3" and each_line >= line { continue }
+    expect matching(after).any(((first, last)) => first <= each_line <= last)
+      == matching(before).any(((first, last)) => first <= each_line <= last)
+  }
+}
+
 test "the spans agree with a line-by-line model" (log: List<Logged>) {
   var expected = List<Span>()
   for line in 1..=6 {
+    is_too_early = log.all(entry => entry.line > line)
     var differences = List<Positions>()
     for prop in FewProps.all {
       in_a = model_hold(log, :one, prop, line)
       in_b = model_hold(log, :two, prop, line)
-      if log.any(entry => entry.prop == prop) and (in_a is none or in_a != in_b) {
+      if log.any(entry => entry.prop == prop) and (is_too_early or in_a != in_b) {
         differences.push(Positions { prop: prop.text, in_a, in_b })
       }
     }
@@ -97,6 +120,5 @@ test "the spans agree with a line-by-line model" (log: List<Logged>) {
     expected.push(Span { first: line, last: end_of_scene, differences })
   }
 
-  scene = scene_of(log.map(e => (e.take_name.text, Line(e.line), e.prop.text, e.hold.hold)))
-  expect compare(scene, one_and_two) == expected
+  expect compare(scene_from(log), one_and_two) == expected
 }
