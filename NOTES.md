@@ -1,12 +1,6 @@
 # Notes
 
 ## Open questions
-- **Does a prop match on a line before its first entry, if neither take has logged it yet?** The
-  spec doesn't say. Here it doesn't, since nothing shows that the cut is safe. The line is listed
-  as differing, with the prop as `not logged`. A prop that comes in later can be logged from line 1
-  as, say, `on:prop cart`.
-- **Which props are tracked?** Here, each prop that has an entry in any take of the scene. So a prop
-  that's logged only in take 3 keeps takes 1 and 2 from matching, and is named as the reason.
 - **Where do a scene and a take end?** Nothing records that, so lines run from 1 and the last span
   runs to `end`. A take that was cut short keeps its last states, so it can match on lines
   that were never shot.
@@ -24,8 +18,8 @@
   `desk;`, and a comma that isn't ASCII, such as `，`, does likewise.
 
 ## Rules that must always hold
-1. If I'm told that a span matches, every tracked prop is in the same place in both takes on each of
-   its lines.
+1. If I'm told that a span matches, then on each of its lines every tracked prop is in the same place
+   in both takes, or else neither take has logged it yet and a note says so.
 2. A span is as long as it can be. Spans come in order and never overlap.
 3. For every other line, I'm told all the props that differ, and no others.
 4. A prop stays where its most recent entry in that take put it, whatever order I logged the lines
@@ -52,6 +46,9 @@
 - A take whose entries were all retracted is unknown again, and such a prop is no longer tracked.
 - Differing lines share a row while the same props are in the same places. Props are sorted by name,
   and their places are in the order that the takes were given.
+- Before the first entry in either take, the row names every tracked prop, as `not logged` in both.
+  Nothing is left out there, so a prop that comes in with that first entry has no note.
+- A prop gets its note even if every line that it was left out on differs anyway.
 - A scene's log is two files, scene-NAME.0 and scene-NAME.1, which only the user who created them can
   read. Copy both. The scene's first entry prints a notice on standard error that they were created.
 - In those file names, each byte is written as %XX, apart from a to z, digits, `-`, `.` and `_`. A log

@@ -32,8 +32,15 @@ A prop stays where it was last logged, so the last command prints:
 A HOLD is `left`, `right`, `both` or `on:SURFACE`. Separate entries with spaces. A surface that has `=`
 or ends in a comma is a mistyped command, but other commas are fine, as in `'hat=on:desk, top drawer'`.
 
-A prop is tracked if any take of the scene has an entry for it, and it doesn't match until both takes
-have logged it.
+A prop is tracked if any take of the scene has an entry for it. One that just one of the two takes has
+logged by a line differs there. One that neither has logged yet is left out, so it doesn't stop a match,
+and a note after the rows says that it wasn't checked:
+
+    1-end  match
+    note: letter is not logged in either take before line 18
+    note: mug is not logged in either take
+
+Lines before the first entry of any prop in either take never match.
 
 A change is confirmed once its `logged`, `corrected` or `retracted` line is printed. If you didn't
 see that line, run the command again. A `retract` that had been saved is then refused, as its entry is
@@ -43,10 +50,13 @@ mistyped command, 3 if the record can't be read or written, and 4 if the output 
 ## What's proved
 **Matching**
 - A prop is where its most recent entry in that take put it.
-- A line is in a matching span exactly when every tracked prop is in the same place in both takes.
+- A line is in a matching span exactly when either take has logged some prop by then, and each such
+  prop is in the same place in both takes.
 - The spans run in order from line 1, with no gap or overlap, and each is as long as it can be.
 - Each of the other spans names all the tracked props that differ on its lines, and no others. They
-  come once each, in order of name, with their place in each take.
+  come once each, in order of name, with their place in each take. A prop that's left out isn't named.
+- Each tracked prop that's left out on any line has one note, and no other prop has any. The notes are
+  in order of name, and each gives the first line on which either take has its prop, if there is one.
 
 **The record**
 - A change sets or removes its own entry and no other, and `log` never alters an existing one.
@@ -64,9 +74,9 @@ mistyped command, 3 if the record can't be read or written, and 4 if the output 
 - A command saves or reads the scene, takes, line, props and holds that it was given. `compare` keeps
   its two takes in the order that they were typed.
 - No command saves a surface that has `=` or ends in a comma.
-- `compare` has one row for each span, with its lines and either `match` or all of its differences.
-  `show` has a row for each entry that was asked for, and for nothing else. A confirmation names the
-  change that was saved.
+- `compare` has one row for each span, with its lines and either `match` or all of its differences,
+  and then a line for each note. `show` has a row for each entry that was asked for, and for nothing
+  else. A confirmation names the change that was saved.
 - Once a command has been read, that's all that goes to standard output.
 - The tool's own code doesn't panic, unless it runs out of memory or stack, and comparing ends.
 

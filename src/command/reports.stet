@@ -2,10 +2,10 @@
 import unicode
 import matching/holds { Hold, Name, end_of_scene }
 import matching/scenes { Action, Change, Refusal, Scene, Slot }
-import matching/spans { Positions, Span }
+import matching/spans { Comparison, Note, Positions, Span }
 import ./wording {
   are_entries_of, confirmation_wording, difference_wording, is_entry_row, is_listed, is_row_for,
-  lines_wording,
+  lines_wording, note_wording,
 }
 
 fn place(slot: Slot) -> Text { "take {slot.take_name}, line {slot.line}: {slot.prop}" }
@@ -113,13 +113,20 @@ fn row(span: Span) -> List<Text> {
   [line_range(span), "differ", span.differences.map(difference).join(", ")]
 }
 
-// Gives each span a row.
-internal fn comparison(found: [Span]) -> Text {
+fn note_line(note: Note) -> Text {
+  claim result == note_wording(note)
+
+  until = if note.first_line is some(line) { " before line {line}" } else { "" }
+  "note: {note.prop} is not logged in either take{until}\n"
+}
+
+// Gives each span a row. The notes follow the table, so that they don't widen its columns.
+internal fn comparison(found: Comparison) -> Text {
   claim any unicode.format_table(rows, _) returned laid_out {
-    result == laid_out
-      and rows.size == found.size
-      and every i, span in found { is_row_for(rows[i], span) }
+    result == laid_out + found.notes.map(note => note_wording(note)).join("")
+      and rows.size == found.spans.size
+      and every i, span in found.spans { is_row_for(rows[i], span) }
   }
 
-  unicode.format_table(found.map(row), [])
+  unicode.format_table(found.spans.map(row), []) + found.notes.map(note_line).join("")
 }

@@ -2,7 +2,7 @@
 // code that it judges.
 import matching/holds { Hold, Name, end_of_scene }
 import matching/scenes { Change, Scene, Slot }
-import matching/spans { Positions, Span }
+import matching/spans { Note, Positions, Span }
 
 internal spec fn hold_wording(hold: Hold?) -> [u8] {
   match hold {
@@ -38,6 +38,14 @@ internal spec fn is_row_for(cells: [Text], span: Span) -> Bool {
       and cells[0] == lines_wording(span)
       and cells[1] == "differ"
       and cells[2] == span.differences.map(each => difference_wording(each)).join(", ")
+  }
+}
+
+internal spec fn note_wording(note: Note) -> [u8] {
+  start = "note: " + Str(note.prop) + " is not logged in either take"
+  match note.first_line {
+    some(line) => start + " before line " + signed_decimal(line) + "\n"
+    none => start + "\n"
   }
 }
 

@@ -83,6 +83,16 @@ pub proof fn entries_decide_states(one: Scene, other: Scene, slot: Slot) {
   }
 }
 
+// Returns the line of the prop's first entry in the take.
+pub fn Scene.first_line(self, take_name: Name, prop: Name) -> Line? {
+  claim every line: Line {
+    (@hold_at(Slot { take_name, line, prop }) is not none)
+      == (result is some(first) and first <= line)
+  }
+
+  (try @tracks.get((take_name, prop))).entries.first()?.line
+}
+
 // Returns the last line before the prop's next entry in the take.
 pub fn Scene.steady_through(self, slot: Slot) -> Line {
   claim result >= slot.line

@@ -12,6 +12,12 @@ pub data Positions { prop: Name, in_a: Hold?, in_b: Hold? }
 // The lines from `first` to `last`, inclusive. The takes match on them if there are no differences.
 pub data Span { first: Line, last: Line, differences: List<Positions> }
 
+// A tracked prop that some lines weren't checked for. `first_line` has its first entry in either
+// take, and is none if neither has one.
+pub data Note { prop: Name, first_line: Line? }
+
+pub data Comparison { spans: List<Span>, notes: List<Note> }
+
 fn positions(scene: Scene, takes: Takes, prop: Name, line: Line) -> Positions {
   Positions {
     prop,
@@ -19,9 +25,6 @@ fn positions(scene: Scene, takes: Takes, prop: Name, line: Line) -> Positions {
     in_b: scene.hold_at(Slot { take_name: takes.b, line, prop }),
   }
 }
-
-// A prop that neither take has logged could be anywhere, so it doesn't match.
-fn Positions.is_match(self) -> Bool { @in_a is not none and @in_a == @in_b }
 
 // The claims' own wording of a match: both takes have the prop in the same, known place.
 spec fn agrees(scene: Scene, takes: Takes, prop: Name, line: Line) -> Bool {
@@ -39,6 +42,15 @@ spec fn has_begun(scene: Scene, takes: Takes, line: Line) -> Bool {
   any prop: Name { has_come_in(scene, takes, prop, line) }
 }
 
+// The line isn't checked for this prop. Nothing is left out before the first entry in either take.
+spec fn is_left_out(scene: Scene, takes: Takes, prop: Name, line: Line) -> Bool {
+  has_begun(scene, takes, line) and not has_come_in(scene, takes, prop, line)
+}
+
+spec fn differs(scene: Scene, takes: Takes, prop: Name, line: Line) -> Bool {
+  not agrees(scene, takes, prop, line) and not is_left_out(scene, takes, prop, line)
+}
+
 // Some prop has come in by this line, and a cut would make none of those that have jump.
 spec fn is_safe_cut(scene: Scene, takes: Takes, line: Line) -> Bool {
   has_begun(scene, takes, line) and every prop: Name {
@@ -46,14 +58,21 @@ spec fn is_safe_cut(scene: Scene, takes: Takes, line: Line) -> Bool {
   }
 }
 
+spec fn has_every_prop(props: [Name], scene: Scene) -> Bool {
+  every slot: Slot {
+    if scene.hold_at(slot) is not none { props.has(slot.prop) }
+  }
+}
+
 fn differences_at(scene: Scene, takes: Takes, props: [Name], line: Line) -> List<Positions> {
   // It names each prop that differs, and no other.
-  claim every prop in props {
-    agrees(scene, takes, prop, line) or result.any(each => each.prop == prop)
-  }
-
-  claim every each in result {
-    props.has(each.prop) and not agrees(scene, takes, each.prop, line)
+  claim if has_every_prop(props, scene) {
+    (every prop in props {
+      if differs(scene, takes, prop, line) { result.any(each => each.prop == prop) }
+    })
+      and every each in result {
+        props.has(each.prop) and differs(scene, takes, each.prop, line)
+      }
   }
 
   // It gives each one's place in the first take, and then in the second.
@@ -64,7 +83,10 @@ fn differences_at(scene: Scene, takes: Takes, props: [Name], line: Line) -> List
 
   claim if are_in_order(props) { are_in_order(result.map(each => each.prop)) }
 
-  props.map(prop => positions(scene, takes, prop, line)).filter(each => not each.is_match())
+  // Until either take has an entry, there's nothing to show that a cut is safe.
+  places = props.map(prop => positions(scene, takes, prop, line))
+  if places.all(each => each.in_a is none and each.in_b is none) { return places }
+  places.filter(each => each.in_a != each.in_b)
 }
 
 // Returns the last line before either take's next entry.
@@ -92,6 +114,59 @@ fn steady_through(scene: Scene, takes: Takes, props: [Name], line: Line) -> Line
   }
 
   last
+}
+
+// Returns the line of the prop's first entry in either take.
+fn first_line(scene: Scene, takes: Takes, prop: Name) -> Line? {
+  claim every line: Line {
+    has_come_in(scene, takes, prop, line) == (result is some(first) and first <= line)
+  }
+
+  [scene.first_line(takes.a, prop), scene.first_line(takes.b, prop)].filter_map(line => line).min()
+}
+
+// Returns the line of the first entry of any prop in either take.
+fn start_line(scene: Scene, takes: Takes, props: [Name]) -> Line? {
+  claim if has_every_prop(props, scene) {
+    every line: Line {
+      has_begun(scene, takes, line) == (result is some(start) and start <= line)
+    }
+  }
+
+  props.filter_map(prop => first_line(scene, takes, prop)).min()
+}
+
+// The note covers just the lines on which neither take has logged its prop yet.
+spec fn is_accurate(note: Note, scene: Scene, takes: Takes) -> Bool {
+  every line: Line {
+    has_come_in(scene, takes, note.prop, line) == (note.first_line is some(first) and first <= line)
+  }
+}
+
+// There's an accurate note for each of the props that's left out on some line, and for no other.
+spec fn are_notes_for(notes: [Note], scene: Scene, takes: Takes, props: [Name]) -> Bool {
+  (every prop in props {
+    every line: Line {
+      if is_left_out(scene, takes, prop, line) { notes.any(note => note.prop == prop) }
+    }
+  })
+    and every note in notes {
+      props.has(note.prop)
+        and is_accurate(note, scene, takes)
+        and any line: Line { is_left_out(scene, takes, note.prop, line) }
+    }
+}
+
+// A prop is left out from the first entry of any prop until its own, so it has a note unless those
+// are on the same line.
+fn notes_for(scene: Scene, takes: Takes, props: [Name]) -> List<Note> {
+  claim if has_every_prop(props, scene) { are_notes_for(result, scene, takes, props) }
+  claim if are_in_order(props) { are_in_order(result.map(note => note.prop)) }
+
+  start = start_line(scene, takes, props) else return []
+  props
+    .map(prop => Note { prop, first_line: first_line(scene, takes, prop) })
+    .filter(note => note.first_line != start)
 }
 
 // The spans follow each other from line 1 to `last`, with no gap and no overlap.
@@ -122,40 +197,40 @@ spec fn are_longest(spans: [Span]) -> Bool {
 }
 
 proof fn safe_cut_has_no_differences(scene: Scene, takes: Takes, props: [Name], line: Line) {
-  require every prop in props {
-    any slot: Slot { slot.prop == prop and scene.logged_at(slot) is not none }
-  }
-
+  require has_every_prop(props, scene)
   claim if is_safe_cut(scene, takes, line) { differences_at(scene, takes, props, line).is_empty() }
 
   if differences_at(scene, takes, props, line).first() is some(each) {
-    prove props.has(each.prop) and not agrees(scene, takes, each.prop, line)
+    prove differs(scene, takes, each.prop, line)
   }
 }
 
 // Divides the whole scene into spans, each as long as its differences stay the same. It steps from
 // entry to entry, so high line numbers cost nothing.
-pub fn compare(scene: Scene, takes: Takes) -> List<Span> {
+pub fn compare(scene: Scene, takes: Takes) -> Comparison {
   claim terminates
-  claim run_through(result, end_of_scene)
-  claim are_exact(result, scene, takes, scene.tracked_props())
-  claim are_longest(result)
+  claim run_through(result.spans, end_of_scene)
+  claim are_exact(result.spans, scene, takes, scene.tracked_props())
+  claim are_longest(result.spans)
 
-  // No cut inside a matching span makes a prop jump, whichever take and line it was logged in.
-  claim every span in result {
+  // Inside a matching span, a prop is in the same place in both takes, whichever take and line it
+  // was logged in. Or else it hasn't come in yet, though another has, and the editor is told so.
+  claim every span in result.spans {
     every logged: Slot {
       every line: Line {
         if span.differences.is_empty()
             and span.first <= line <= span.last
             and scene.logged_at(logged) is not none {
           agrees(scene, takes, logged.prop, line)
+            or (is_left_out(scene, takes, logged.prop, line)
+              and result.notes.any(note => note.prop == logged.prop))
         }
       }
     }
   }
 
   // No safe cut is hidden from the editor, and no matching span runs into another.
-  claim every span in result {
+  claim every span in result.spans {
     every line: Line {
       if span.first <= line <= span.last and is_safe_cut(scene, takes, line) {
         span.differences.is_empty()
@@ -163,13 +238,28 @@ pub fn compare(scene: Scene, takes: Takes) -> List<Span> {
     }
   }
 
-  claim every i in 1..result.size {
-    not (result[i - 1].differences.is_empty() and result[i].differences.is_empty())
+  claim every i in 1..result.spans.size {
+    not (result.spans[i - 1].differences.is_empty() and result.spans[i].differences.is_empty())
   }
 
-  claim every span in result { are_in_order(span.differences.map(each => each.prop)) }
+  // Each line names the tracked props that differ on it, and none that's left out.
+  claim every span in result.spans {
+    every line: Line {
+      every prop: Name {
+        if span.first <= line <= span.last {
+          span.differences.any(each => each.prop == prop)
+            == (scene.tracked_props().has(prop) and differs(scene, takes, prop, line))
+        }
+      }
+    }
+  }
+
+  claim every span in result.spans { are_in_order(span.differences.map(each => each.prop)) }
+  claim are_notes_for(result.notes, scene, takes, scene.tracked_props())
+  claim are_in_order(result.notes.map(note => note.prop))
 
   props = scene.tracked_props()
+  prove has_every_prop(props, scene)
   prove every each: Line {
     if is_safe_cut(scene, takes, each) { differences_at(scene, takes, props, each).is_empty() }
   } by {
@@ -192,7 +282,10 @@ pub fn compare(scene: Scene, takes: Takes) -> List<Span> {
       spans.push(Span { first: line, last, differences })
     }
 
-    if last == end_of_scene { return spans }
+    if last == end_of_scene {
+      return Comparison { spans, notes: notes_for(scene, takes, props) }
+    }
+
     line = last + 1
   }
 }

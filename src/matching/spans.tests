@@ -12,7 +12,7 @@ fn scene_of(entries: [(Name, Line, Name, Hold)]) -> Scene {
 }
 
 fn matching(scene: Scene) -> List<(Int, Int)> {
-  compare(scene, one_and_two)
+  compare(scene, one_and_two).spans
     .filter(span => span.differences.is_empty())
     .map(span => (Int(span.first), Int(span.last)))
 }
@@ -28,7 +28,7 @@ test "a span carries on where both takes move a prop on the same line" {
   ])
 
   expect matching(scene) == [(1, 7), (9, end_of_scene)]
-  expect compare(scene, one_and_two)[1].differences
+  expect compare(scene, one_and_two).spans[1].differences
     == [Positions { prop: "cup", in_a: :both, in_b: :right }]
 }
 
@@ -36,13 +36,27 @@ test "different surfaces don't match" {
   expect matching(scene_of([("1", 1, "cup", :on("bar")), ("2", 1, "cup", :on("sill"))])) == []
 }
 
-test "a prop doesn't match until both takes have logged it" {
+test "a prop that just one take has logged doesn't match" {
   expect matching(scene_of([("1", 3, "cup", :left), ("2", 5, "cup", :left)])) == [(5, end_of_scene)]
-  expect matching(scene_of([
-    ("1", 1, "cup", :left),
-    ("2", 1, "cup", :left),
-    ("3", 1, "hat", :left),
-  ])) == []
+}
+
+test "a prop that's only in another take is left out, with a note" {
+  scene = scene_of([("1", 1, "cup", :left), ("2", 1, "cup", :left), ("3", 1, "hat", :left)])
+  expect matching(scene) == [(1, end_of_scene)]
+  expect compare(scene, one_and_two).notes == [Note { prop: "hat", first_line: none }]
+}
+
+test "a note has the first line that either take still has an entry on" {
+  (early, late): (Name, Name) = each(("1", "2"), ("2", "1"))
+  var scene = scene_of([
+    (early, 1, "cup", :left),
+    (early, 4, "hat", :left),
+    (late, end_of_scene, "hat", :left),
+  ])
+  expect compare(scene, one_and_two).notes == [Note { prop: "hat", first_line: 4 }]
+
+  scene.apply(Change { slot: Slot { take_name: early, line: 4, prop: "hat" }, action: :retract })
+  expect compare(scene, one_and_two).notes == [Note { prop: "hat", first_line: end_of_scene }]
 }
 
 test "an entry can be on the highest line" {
@@ -120,5 +134,5 @@ test "the spans agree with a line-by-line model" (log: List<Logged>) {
     expected.push(Span { first: line, last: end_of_scene, differences })
   }
 
-  expect compare(scene_from(log), one_and_two) == expected
+  expect compare(scene_from(log), one_and_two).spans == expected
 }
