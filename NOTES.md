@@ -1,18 +1,6 @@
 # Notes
 
 ## Open questions
-- **Where do a scene and a take end?** Nothing records that, so lines run from 1 and the last span
-  runs to `end`. A take that was cut short keeps its last states, so it can match on lines
-  that were never shot.
-- **Should a log that has lost its end be refused?** Here it opens without its last entries, as it
-  does after a crash. So an interrupted copy that lacks a correction can say `match` where the
-  original says `differ`, with no warning. To tell the two apart, each write would have to save the
-  log's length in a third file, at the cost of more syncs.
-- **Should `show` and `compare` wait for a write that's under way?** Here they don't, so they may see
-  a change that hasn't been confirmed yet. If that write then fails, the editor may have been told
-  `match` on the strength of it. If they waited, a stalled write would hold the editor up.
-- **Should repeating a `retract` succeed?** Here it's refused, as the entry is gone, so that a wrong
-  line is noticed. But after a crash, that refusal may be the only sign that the first one was saved.
 - **Should other stray marks between entries be refused too?** Here they aren't. `hat=on:desk ,key=right`
   logs a prop named `,key`, and leaves the key where it was. `hat=on:desk; key=right` puts the hat on
   `desk;`, and a comma that isn't ASCII, such as `，`, does likewise.
@@ -42,7 +30,9 @@
   from a to z, 41 Russian ones or 27 Chinese characters. A longer one is a mistyped command.
 - Lines are whole numbers from 1, and can be logged in any order.
 - A command can't name one prop twice. If one of its entries is refused, none is saved.
-- Repeating a `log` or a `correct` succeeds.
+- A take has no last line, so the last span always runs to `end`, and a take that broke off keeps its
+  last states.
+- Repeating a `log` or a `correct` succeeds. Repeating a `retract` is refused, as the entry is gone.
 - A take whose entries were all retracted is unknown again, and such a prop is no longer tracked.
 - Differing lines share a row while the same props are in the same places. Props are sorted by name,
   and their places are in the order that the takes were given.
@@ -57,7 +47,9 @@
   the folder.
 - Corrected and retracted entries stay in the log's files, though no command shows them.
 - A write waits about ten seconds for another write to the same scene, and then exits with 3.
-- `show` and `compare` write nothing.
+- `show` and `compare` write nothing, and don't wait for a write. So they may see a change that hasn't
+  been confirmed yet, and that then fails.
+- A log that has lost its end opens without its last entries, as it does after a crash.
 - Don't keep another record in a subfolder named `from`, which server/wal uses. A scene that's logged
   there can't be started in the folder above.
 - Don't move or replace the folder during a write. The change may be confirmed, and be only in the

@@ -42,10 +42,19 @@ and a note after the rows says that it wasn't checked:
 
 Lines before the first entry of any prop in either take never match.
 
+**A take has no last line.** One that broke off keeps its last states, so it can match on lines that
+were never shot. Check that both takes reached a line before you cut there.
+
 A change is confirmed once its `logged`, `corrected` or `retracted` line is printed. If you didn't
 see that line, run the command again. A `retract` that had been saved is then refused, as its entry is
 gone. The exit code is 1 if the change was refused or there's no such scene or take, 2 for a
 mistyped command, 3 if the record can't be read or written, and 4 if the output can't be written.
+
+**Check a copy of the folder before you rely on it,** since one that was interrupted can open without its
+last entries, and with no warning. In a good copy, `show` prints the same for each scene in both folders:
+
+    cuts shoot show 12 > original.txt
+    cuts backup show 12 | diff original.txt -
 
 ## What's proved
 **Matching**
