@@ -17,3 +17,8 @@ for line in $(seq 10 10 250); do
   echo "$line differ cup (left / right)"
 done | sed '$s/^250/250-end/' > expected
 "$PROGRAM" shoot compare 1 1 2 | tr -s ' ' | diff expected -
+
+# Another take has 5,000 props that these two never log. They change no row, and each gets a note.
+"$PROGRAM" shoot log 1 3 1 $(seq -f 'extra%04g=left' 5000) > /dev/null
+seq -f 'note: extra%04g is not logged in either take' 5000 >> expected
+"$PROGRAM" shoot compare 1 1 2 | tr -s ' ' | diff expected -
