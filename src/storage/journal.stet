@@ -33,6 +33,7 @@ fn Replay.add(edit self, saved: [u8]) -> Bool {
 
   record = bytes.try_decode<Record>(saved) else return false
   for at, change in record.changes {
+    // The history gains the record's changes in order, and none is skipped.
     invariant @history == old @history + record.changes[..at]
 
     // The scene and the history move together, one change at a time.
