@@ -1,21 +1,24 @@
 # Notes
 
 ## Open questions
-- **Should other stray marks between entries be refused too?** Here they aren't. `hat=on:desk ,key=right`
-  logs a prop named `,key`, and leaves the key where it was. `hat=on:desk; key=right` puts the hat on
-  `desk;`, and a comma that isn't ASCII, such as `，`, does likewise.
+None.
 
 ## Rules that must always hold
 1. If I'm told that a span matches, then on each of its lines every tracked prop is in the same place
    in both takes, or else neither take has logged it yet and a note says so.
 2. A span is as long as it can be. Spans come in order and never overlap.
-3. For every other line, I'm told all the props that differ, and no others.
+3. For every other line that both takes cover, I'm told all the props that differ, and no others.
 4. A prop stays where its most recent entry in that take put it, whatever order I logged the lines
    in.
 5. An entry or a correction changes nothing but its own prop, take and line, and I never overwrite
    an entry by accident.
 6. Once an entry or a correction is confirmed, no crash or dead battery loses or alters it. A
    command that wasn't confirmed is saved whole or not at all.
+7. No match or cut is offered on a line outside either take's range.
+8. Whichever line I pick from each row of a route, the cuts are in order and each is a match. If a
+   route exists I get one, and none has fewer cuts.
+9. A confirmed range survives crashes as an entry does, and changes no entry.
+10. No entry lies outside its take's range.
 
 ## Other rules
 - Scenes, takes, props and surfaces are names. Case, extra spaces and the way an accent was typed
@@ -30,15 +33,28 @@
   from a to z, 41 Russian ones or 27 Chinese characters. A longer one is a mistyped command.
 - Lines are whole numbers from 1, and can be logged in any order.
 - A command can't name one prop twice. If one of its entries is refused, none is saved.
-- A take has no last line, so the last span always runs to `end`, and a take that broke off keeps its
-  last states.
-- Repeating a `log` or a `correct` succeeds. Repeating a `retract` is refused, as the entry is gone.
-- A take whose entries were all retracted is unknown again, and such a prop is no longer tracked.
+- A prop keeps its last state to the end of its take's range, which is `1-end` until `shot` sets one.
+- `shot` is refused for a take with neither an entry nor a range, and if it would leave entries outside
+  the range. Then it names the earliest one's line.
+- Only the LAST of `shot` can be `end`, in any case. That's the same as line 9223372036854775807.
+- Repeating a `log`, a `correct` or a `shot` succeeds. Repeating a `retract` is refused, as the entry
+  is gone, and so is repeating a `shot` that removed the range of a take with no entries.
+- A take whose entries were all retracted is unknown again, and such a prop is no longer tracked. The
+  take keeps its range, which `show` leaves out, but which still limits `log`.
 - Differing lines share a row while the same props are in the same places. Props are sorted by name,
   and their places are in the order that the takes were given.
-- Before the first entry in either take, the row names every tracked prop, as `not logged` in both.
-  Nothing is left out there, so a prop that comes in with that first entry has no note.
-- A prop gets its note even if every line that it was left out on differs anyway.
+- Unshot lines share a row while the same takes lack them. The row names each of those takes once, in
+  the order that they were given.
+- On lines that both takes cover, but before the first entry in either, the row names every tracked
+  prop, as `not logged` in both. Nothing is left out there, so a prop that comes in with that first
+  entry has no note.
+- In `compare`, a prop gets its note if it's left out on a line that both takes cover, even if every
+  such line differs anyway. The note's line is the prop's first in either take, even if the other take
+  doesn't cover that line.
+- Among routes with the fewest cuts, `route` chooses the one whose first row starts earliest, then the
+  one whose first row cuts to the take that `show` lists first, and likewise for each later row.
+- `route` reports a mistyped command first, then an unknown take, and then a line outside its take's
+  range. It checks all three before it says `no cut is needed`.
 - A scene's log is two files, scene-NAME.0 and scene-NAME.1, which only the user who created them can
   read. Copy both. The scene's first entry prints a notice on standard error that they were created.
 - In those file names, each byte is written as %XX, apart from a to z, digits, `-`, `.` and `_`. A log
@@ -47,8 +63,8 @@
   the folder.
 - Corrected and retracted entries stay in the log's files, though no command shows them.
 - A write waits about ten seconds for another write to the same scene, and then exits with 3.
-- `show` and `compare` write nothing, and don't wait for a write. So they may see a change that hasn't
-  been confirmed yet, and that then fails.
+- `show`, `compare` and `route` write nothing, and don't wait for a write. So they may see a change that
+  hasn't been confirmed yet, and that then fails.
 - A log that has lost its end opens without its last entries, as it does after a crash.
 - Don't keep another record in a subfolder named `from`, which server/wal uses. A scene that's logged
   there can't be started in the folder above.

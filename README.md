@@ -32,6 +32,10 @@ A prop stays where it was last logged, so the last command prints:
 A HOLD is `left`, `right`, `both` or `on:SURFACE`. Separate entries with spaces. A surface that has `=`
 or ends in a comma is a mistyped command, but other commas are fine, as in `'hat=on:desk, top drawer'`.
 
+**Other stray marks between entries aren't caught,** so read the confirmation. `hat=on:desk ,key=right`
+logs a prop named `,key`, and leaves the key where it was. `hat=on:desk; key=right` puts the hat on
+`desk;`, and a comma that isn't ASCII, such as `，`, does likewise.
+
 A prop is tracked if any take of the scene has an entry for it. One that just one of the two takes has
 logged by a line differs there. One that neither has logged yet is left out, so it doesn't stop a match,
 and a note after the rows says that it wasn't checked:
