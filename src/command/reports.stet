@@ -1,6 +1,7 @@
 // The words that the command prints.
 import unicode
-import matching/holds { Hold, Name, end_of_scene }
+import matching/holds { Hold, Line, Name, end_of_scene }
+import matching/ranges { Range }
 import matching/scenes { Action, Change, Refusal, Scene, Slot }
 import matching/spans { Comparison, Note, Positions, Span }
 import ./wording {
@@ -21,11 +22,18 @@ internal fn confirmation(scene_name: Name, change: Change) -> Text {
   }
 }
 
+fn outside_range(take_name: Name, line: Line, range: Range) -> Text {
+  "take {take_name}, line {line} is outside the take's range, {line_range(range)}"
+}
+
 internal fn refusal(reason: Refusal) -> Text {
   match reason {
     :already_logged(slot, hold) =>
       "{place(slot)} is already {hold.text()}. To change it, use correct"
     :not_logged(slot) => "{place(slot)} has no entry on that line"
+    :outside_range(slot, range) => outside_range(slot.take_name, slot.line, range)
+    :unknown_take(take_name) => "take {take_name}, nothing is logged yet. Log an entry first"
+    :leaves_entry_outside(shot, line) => "take {shot.take_name}, line {line} has an entry, which would be outside {line_range(shot.range)}"
   }
 }
 
@@ -88,11 +96,12 @@ internal fn entries(scene: Scene, only_take: Name?) -> Text {
   unicode.format_table(rows, [])
 }
 
-fn line_range(span: Span) -> Text {
-  claim result == lines_wording(span)
+fn line_range(range: Range) -> Text {
+  claim result == lines_wording(range.first, range.last)
 
-  if span.first == span.last { return "{span.first}" }
-  if span.last == end_of_scene { "{span.first}-end" } else { "{span.first}-{span.last}" }
+  Range { first, last } = range
+  if first == last { return "{first}" }
+  if last == end_of_scene { "{first}-end" } else { "{first}-{last}" }
 }
 
 fn position(hold: Hold?) -> Text { hold?.text() else "not logged" }
@@ -109,8 +118,9 @@ fn row(span: Span) -> List<Text> {
   // The editor is never told to cut where a prop differs.
   claim result.has("match") == span.differences.is_empty()
 
-  if span.differences.is_empty() { return [line_range(span), "match"] }
-  [line_range(span), "differ", span.differences.map(difference).join(", ")]
+  lines = line_range(span.lines)
+  if span.differences.is_empty() { return [lines, "match"] }
+  [lines, "differ", span.differences.map(difference).join(", ")]
 }
 
 fn note_line(note: Note) -> Text {

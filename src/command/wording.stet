@@ -19,10 +19,9 @@ pub proof fn places_are_told_apart(one: Hold?, other: Hold?) {
   claim if hold_wording(one) == hold_wording(other) { one == other }
 }
 
-internal spec fn lines_wording(span: Span) -> [u8] {
-  first = signed_decimal(span.first)
-  if span.last == span.first { return first }
-  first + "-" + if span.last == end_of_scene { "end" } else { signed_decimal(span.last) }
+internal spec fn lines_wording(first: Int, last: Int) -> [u8] {
+  if last == first { return signed_decimal(first) }
+  signed_decimal(first) + "-" + if last == end_of_scene { "end" } else { signed_decimal(last) }
 }
 
 internal spec fn difference_wording(each: Positions) -> [u8] {
@@ -32,10 +31,12 @@ internal spec fn difference_wording(each: Positions) -> [u8] {
 // The row has the span's lines, and either says that they match or has all of its differences.
 internal spec fn is_row_for(cells: [Text], span: Span) -> Bool {
   if span.differences.is_empty() {
-    cells.size == 2 and cells[0] == lines_wording(span) and cells[1] == "match"
+    cells.size == 2
+      and cells[0] == lines_wording(span.lines.first, span.lines.last)
+      and cells[1] == "match"
   } else {
     cells.size == 3
-      and cells[0] == lines_wording(span)
+      and cells[0] == lines_wording(span.lines.first, span.lines.last)
       and cells[1] == "differ"
       and cells[2] == span.differences.map(each => difference_wording(each)).join(", ")
   }

@@ -1,7 +1,8 @@
 pub module
 
-// A scene's entries, and the rules for changing them.
+// A scene's entries, its takes' ranges, and the rules for changing them.
 import ./holds { Hold, Line, Name, are_in_order, end_of_scene }
+import ./ranges { Range, whole_scene }
 import ./tracks { Track }
 
 // What an entry is about. A scene has at most one entry for each.
@@ -10,7 +11,15 @@ pub data Slot { take_name: Name, line: Line, prop: Name }
 pub type Action = log(Hold) | correct(Hold) | retract
 pub data Change { slot: Slot, action: Action }
 
-pub type Refusal = already_logged(Slot, Hold) | not_logged(Slot)
+// Sets the lines that a take covers.
+pub data Shot { take_name: Name, range: Range }
+
+pub type Refusal =
+  | already_logged(Slot, Hold)
+  | not_logged(Slot)
+  | outside_range(Slot, Range)
+  | unknown_take(Name)
+  | leaves_entry_outside(Shot, Line)
 
 // What the slot holds after these changes, if it held `had` before. The last change to it decides.
 pub spec fn entry_after(had: Hold?, changes: [Change], slot: Slot) -> Hold? {
@@ -27,10 +36,11 @@ pub proof fn changes_add_up(earlier: [Change], later: [Change], slot: Slot) {
     == entry_after(none, earlier + later, slot)
 }
 
-// A log needs a slot that's empty or says the same, and the other actions need an entry.
-spec fn is_allowed(action: Action, had: Hold?) -> Bool {
-  match action {
-    :log(hold) => had is none or had == hold
+// A log needs a slot that's in its take's range, and is empty or says the same. The other actions
+// need an entry.
+spec fn is_allowed(change: Change, had: Hold?, range: Range) -> Bool {
+  match change.action {
+    :log(hold) => range.has(change.slot.line) and (had is none or had == hold)
     :correct(_) | :retract => had is not none
   }
 }
@@ -38,17 +48,45 @@ spec fn is_allowed(action: Action, had: Hold?) -> Bool {
 // Each change is allowed, once those before it have been made.
 pub spec fn are_allowed(scene: Scene, changes: [Change]) -> Bool {
   every at, change in changes {
-    is_allowed(change.action, entry_after(scene.logged_at(change.slot), changes[..at], change.slot))
+    is_allowed(
+      change,
+      entry_after(scene.logged_at(change.slot), changes[..at], change.slot),
+      scene.range_of(change.slot.take_name),
+    )
   }
 }
 
-pub type Scene { pub readonly tracks: Map<(Name, Name), Track> = Map() }  // by take and prop
+// The take has an entry or a range, and all of its entries are in the new range.
+pub spec fn is_shot_allowed(scene: Scene, shot: Shot) -> Bool {
+  (scene.has_take(shot.take_name) or scene.range_of(shot.take_name) != whole_scene)
+    and every slot: Slot {
+      if slot.take_name == shot.take_name and scene.logged_at(slot) is not none {
+        shot.range.has(slot.line)
+      }
+    }
+}
+
+// No entry lies outside its take's range.
+pub spec fn is_within_ranges(scene: Scene) -> Bool {
+  every slot: Slot {
+    if scene.logged_at(slot) is not none { scene.range_of(slot.take_name).has(slot.line) }
+  }
+}
+
+pub type Scene {
+  pub readonly tracks: Map<(Name, Name), Track> = Map(),  // by take and prop
+  ranges: Map<Name, Range> = Map(),                       // by take
+}
 
 pub fn Scene.new() -> Scene {
   claim every slot: Slot { result.logged_at(slot) is none }
+  claim every take_name: Name { result.range_of(take_name) == whole_scene }
 
   Scene {}
 }
+
+// To have no range is the same as to cover the whole scene.
+pub fn Scene.range_of(self, take_name: Name) -> Range { @ranges.get(take_name) else whole_scene }
 
 pub fn Scene.logged_at(self, slot: Slot) -> Hold? {
   (try @tracks.get((slot.take_name, slot.prop))).logged_at(slot.line)
@@ -107,9 +145,12 @@ pub fn Scene.steady_through(self, slot: Slot) -> Line {
 // A wrong line or take is easy to type, so each action has to expect what's there. Logging the same
 // thing twice is allowed, so that a command can be repeated after a crash.
 pub fn Scene.refusal(self, change: Change) -> Refusal? {
-  claim (result is none) == is_allowed(change.action, @logged_at(change.slot))
+  claim (result is none)
+    == is_allowed(change, @logged_at(change.slot), @range_of(change.slot.take_name))
 
+  range = @range_of(change.slot.take_name)
   match (change.action, @logged_at(change.slot)) {
+    (:log(_), _) if not range.has(change.slot.line) => :outside_range(change.slot, range)
     (:log(hold), some(had)) if hold != had => :already_logged(change.slot, had)
     (:correct(_) | :retract, none) => :not_logged(change.slot)
     else => none
@@ -125,6 +166,8 @@ pub fn Scene.apply(edit self, change: Change) {
   claim every other: Slot {
     other == change.slot or @logged_at(other) == (old self).logged_at(other)
   }
+
+  claim every take_name: Name { @range_of(take_name) == (old self).range_of(take_name) }
 
   hold: Hold? = match change.action {
     :log(hold) | :correct(hold) => hold
@@ -151,8 +194,16 @@ pub fn Scene.after(take self, changes: [Change]) -> Scene fails Refusal {
     }
   }
 
+  claim if succeeds {
+    every take_name: Name { result.range_of(take_name) == (old self).range_of(take_name) }
+  }
+
+  claim if succeeds and is_within_ranges(old self) { is_within_ranges(result) }
+
   for at, change in changes {
     invariant are_allowed(old self, changes[..at])
+    invariant every take_name: Name { @range_of(take_name) == (old self).range_of(take_name) }
+    invariant if is_within_ranges(old self) { is_within_ranges(self) }
     invariant every slot: Slot {
       @logged_at(slot) == entry_after((old self).logged_at(slot), changes[..at], slot)
     }
@@ -161,6 +212,55 @@ pub fn Scene.after(take self, changes: [Change]) -> Scene fails Refusal {
     @apply(change)
   }
 
+  self
+}
+
+// Returns the line of the take's earliest entry that's outside the shot's range.
+fn Scene.earliest_outside(self, shot: Shot) -> Line? {
+  claim every slot: Slot {
+    if slot.take_name == shot.take_name
+        and @logged_at(slot) is not none
+        and not shot.range.has(slot.line) {
+      result is some(line) and line <= slot.line
+    }
+  }
+
+  claim if result is some(line) {
+    not shot.range.has(line) and any prop: Name {
+      @logged_at(Slot { take_name: shot.take_name, line, prop }) is not none
+    }
+  }
+
+  @tracks
+    .filter_map((key, track) => {
+      if key.0 == shot.take_name { track.first_outside(shot.range) } else { none }
+    })
+    .min()
+}
+
+// Sets the take's range, without asking whether that's allowed.
+pub fn Scene.set_range(edit self, shot: Shot) {
+  claim every take_name: Name {
+    @range_of(take_name)
+      == if take_name == shot.take_name { shot.range } else { (old self).range_of(take_name) }
+  }
+
+  claim every slot: Slot { @logged_at(slot) == (old self).logged_at(slot) }
+
+  @ranges[shot.take_name] = shot.range
+}
+
+// Sets the take's range, or fails if that's refused.
+pub fn Scene.after_shot(take self, shot: Shot) -> Scene fails Refusal {
+  claim succeeds == is_shot_allowed(old self, shot)
+  claim if succeeds and is_within_ranges(old self) { is_within_ranges(result) }
+
+  if not @has_take(shot.take_name) and @range_of(shot.take_name) == whole_scene {
+    fail Refusal.unknown_take(shot.take_name)
+  }
+
+  if @earliest_outside(shot) is some(line) { fail Refusal.leaves_entry_outside(shot, line) }
+  @set_range(shot)
   self
 }
 

@@ -2,6 +2,7 @@ pub module
 
 // Compares two takes of a scene, line by line.
 import ./holds { Hold, Line, Name, are_in_order, end_of_scene }
+import ./ranges { Range }
 import ./scenes { Scene, Slot }
 
 pub data Takes { a: Name, b: Name }
@@ -9,8 +10,8 @@ pub data Takes { a: Name, b: Name }
 // Where a prop is in each take. None means that the take hasn't logged it yet.
 pub data Positions { prop: Name, in_a: Hold?, in_b: Hold? }
 
-// The lines from `first` to `last`, inclusive. The takes match on them if there are no differences.
-pub data Span { first: Line, last: Line, differences: List<Positions> }
+// The takes match on these lines if there are no differences.
+pub data Span { lines: Range, differences: List<Positions> }
 
 // A tracked prop that some lines weren't checked for. `first_line` has its first entry in either
 // take, and is none if neither has one.
@@ -171,12 +172,11 @@ fn notes_for(scene: Scene, takes: Takes, props: [Name]) -> List<Note> {
 
 // The spans follow each other from line 1 to `last`, with no gap and no overlap.
 spec fn run_through(spans: [Span], last: Int) -> Bool {
-  (every span in spans { span.first <= span.last })
-    and (every i in 1..spans.size { spans[i].first == spans[i - 1].last + 1 })
+  (every i in 1..spans.size { spans[i].lines.first == spans[i - 1].lines.last + 1 })
     and if spans.size == 0 {
       last == 0
     } else {
-      spans[0].first == 1 and spans[spans.size - 1].last == last
+      spans[0].lines.first == 1 and spans[spans.size - 1].lines.last == last
     }
 }
 
@@ -184,7 +184,7 @@ spec fn run_through(spans: [Span], last: Int) -> Bool {
 spec fn are_exact(spans: [Span], scene: Scene, takes: Takes, props: [Name]) -> Bool {
   every span in spans {
     every line: Line {
-      if span.first <= line <= span.last {
+      if span.lines.has(line) {
         span.differences == differences_at(scene, takes, props, line)
       }
     }
@@ -219,7 +219,7 @@ pub fn compare(scene: Scene, takes: Takes) -> Comparison {
     every logged: Slot {
       every line: Line {
         if span.differences.is_empty()
-            and span.first <= line <= span.last
+            and span.lines.has(line)
             and scene.logged_at(logged) is not none {
           agrees(scene, takes, logged.prop, line)
             or (is_left_out(scene, takes, logged.prop, line)
@@ -232,9 +232,7 @@ pub fn compare(scene: Scene, takes: Takes) -> Comparison {
   // No safe cut is hidden from the editor, and no matching span runs into another.
   claim every span in result.spans {
     every line: Line {
-      if span.first <= line <= span.last and is_safe_cut(scene, takes, line) {
-        span.differences.is_empty()
-      }
+      if span.lines.has(line) and is_safe_cut(scene, takes, line) { span.differences.is_empty() }
     }
   }
 
@@ -246,7 +244,7 @@ pub fn compare(scene: Scene, takes: Takes) -> Comparison {
   claim every span in result.spans {
     every line: Line {
       every prop: Name {
-        if span.first <= line <= span.last {
+        if span.lines.has(line) {
           span.differences.any(each => each.prop == prop)
             == (scene.tracked_props().has(prop) and differs(scene, takes, prop, line))
         }
@@ -277,9 +275,9 @@ pub fn compare(scene: Scene, takes: Takes) -> Comparison {
     last = steady_through(scene, takes, props, line)
     differences = differences_at(scene, takes, props, line)
     if edit spans.last() is some(previous) and previous.differences == differences {
-      previous.last = last
+      previous.lines.last = last
     } else {
-      spans.push(Span { first: line, last, differences })
+      spans.push(Span { lines: Range { first: line, last }, differences })
     }
 
     if last == end_of_scene {

@@ -14,7 +14,7 @@ fn scene_of(entries: [(Name, Line, Name, Hold)]) -> Scene {
 fn matching(scene: Scene) -> List<(Int, Int)> {
   compare(scene, one_and_two).spans
     .filter(span => span.differences.is_empty())
-    .map(span => (Int(span.first), Int(span.last)))
+    .map(span => (Int(span.lines.first), Int(span.lines.last)))
 }
 
 test "a span carries on where both takes move a prop on the same line" {
@@ -130,8 +130,8 @@ test "the spans agree with a line-by-line model" (log: List<Logged>) {
     }
 
     if expected.last()?.differences == differences { continue }
-    if edit expected.last() is some(previous) { previous.last = line - 1 }
-    expected.push(Span { first: line, last: end_of_scene, differences })
+    if edit expected.last() is some(previous) { previous.lines.last = line - 1 }
+    expected.push(Span { lines: Range { first: line, last: end_of_scene }, differences })
   }
 
   expect compare(scene_from(log), one_and_two).spans == expected

@@ -2,6 +2,7 @@ pub module
 
 // One prop's entries in one take, and the state that they give it on each line.
 import ./holds { Hold, Line, end_of_scene }
+import ./ranges { Range }
 
 pub data Entry { line: Line, hold: Hold }
 
@@ -67,6 +68,18 @@ pub fn Track.steady_through(self, line: Line) -> Line {
 
   next = @entries.get(@count_through(line)) else return end_of_scene
   next.line - 1
+}
+
+// Returns the line of the earliest entry that's outside the range.
+pub fn Track.first_outside(self, range: Range) -> Line? {
+  claim if result is some(line) { @logged_at(line) is not none and not range.has(line) }
+  claim every line: Line {
+    if @logged_at(line) is not none and not range.has(line) {
+      result is some(first) and first <= line
+    }
+  }
+
+  @entries.first_where(entry => not range.has(entry.line))?.line
 }
 
 // Sets the line's entry, or removes it if `hold` is none.
