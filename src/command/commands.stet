@@ -111,19 +111,19 @@ fn load(folder: Path, scene_name: Name, take_names: [Name]) -> Scene {
 // Returns what to print.
 fn execute(folder: Path, command: Command) -> Text {
   // What's saved is what was typed, all at once, and it's confirmed only after it's saved.
-  claim before journal.commit(into, scene_name, changes) {
+  claim before journal.commit(into, scene_name, changes, _) {
     into == folder and asks_for(command, scene_name, changes)
   }
 
   claim journal.commit.calls.size <= 1
   claim if succeeds and command is :log(_, _, _, _) | :correct(_, _, _, _) | :retract(_, _, _, _) {
-    any journal.commit(_, scene_name, changes) returned _ {
+    any journal.commit(_, scene_name, changes, _) returned _ {
       result == changes.map(change => confirmation_wording(scene_name, change)).join("")
     }
   }
 
   // No surface that's saved has swallowed the next entry, or the comma before it.
-  claim before journal.commit(_, _, changes) {
+  claim before journal.commit(_, _, changes, _) {
     every change in changes {
       if change.action is :log(:on(surface)) | :correct(:on(surface)) {
         not Str(surface).has('=') and not Str(surface).ends_with(",")

@@ -36,6 +36,13 @@ pub proof fn changes_add_up(earlier: [Change], later: [Change], slot: Slot) {
     == entry_after(none, earlier + later, slot)
 }
 
+// The take's range after these shots. The last one for it decides.
+pub spec fn range_after(shots: [Shot], take_name: Name) -> Range {
+  latest = shots.last() else return whole_scene
+  if latest.take_name == take_name { return latest.range }
+  range_after(shots[..shots.size - 1], take_name)
+}
+
 // A log needs a slot that's in its take's range, and is empty or says the same. The other actions
 // need an entry.
 spec fn is_allowed(change: Change, had: Hold?, range: Range) -> Bool {

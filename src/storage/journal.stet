@@ -8,19 +8,28 @@ import bytes { Bytes }
 import error
 import io
 import matching/holds { Name }
-import matching/scenes { Change, Refusal, Scene, Slot, are_allowed, entry_after }
+import matching/ranges { whole_scene }
+import matching/scenes {
+  Change, Refusal, Scene, Shot, Slot, are_allowed, entry_after, is_shot_allowed, range_after,
+}
 import server/wal
 
 // One command's changes. They share a record so that a crash keeps all of them or none.
-data Record { changes: List<Change> }
+data Record { changes: List<Change>, shot: Shot? = none }
 
 Record is Bytes { is_saved = true }
 
 claim every record: Record { bytes.try_decode<Record>(bytes.encode(record)) == record }
 
-// A scene as far as its log has been read. `history` has the changes of those records, in order.
-type Replay { scene: Scene = Scene.new(), history: ProofOnly<List<Change>> = proof_only([]) }
+// A scene as far as its log has been read. `history` has the changes of those records, in order,
+// and `shots` has their shots.
+type Replay {
+  scene: Scene = Scene.new(),
+  history: ProofOnly<List<Change>> = proof_only([]),
+  shots: ProofOnly<List<Shot>> = proof_only([]),
+}
   claim every slot: Slot { @scene.logged_at(slot) == entry_after(none, @history, slot) }
+  claim every take_name: Name { @scene.range_of(take_name) == range_after(@shots, take_name) }
 
 // Returns false if the bytes aren't a record. It doesn't ask `Scene.refusal`, so that what was
 // confirmed once will still replay if those rules change.
@@ -31,6 +40,12 @@ fn Replay.add(edit self, saved: [u8]) -> Bool {
     not result and @history == old @history
   }
 
+  claim if bytes.try_decode<Record>(saved) is some(record) and record.shot is some(shot) {
+    @shots == old @shots + [shot]
+  } else {
+    @shots == old @shots
+  }
+
   record = bytes.try_decode<Record>(saved) else return false
   for at, change in record.changes {
     // The history gains the record's changes in order, and none is skipped.
@@ -38,9 +53,15 @@ fn Replay.add(edit self, saved: [u8]) -> Bool {
 
     // The scene and the history move together, one change at a time.
     invariant every slot: Slot { @scene.logged_at(slot) == entry_after(none, @history, slot) }
+    invariant every take_name: Name { @scene.range_of(take_name) == range_after(@shots, take_name) }
 
     @scene.apply(change)
     @history = proof_only(@history + [change])
+  }
+
+  if record.shot is some(shot) {
+    @scene.set_range(shot)
+    @shots = proof_only(@shots + [shot])
   }
 
   true
@@ -105,9 +126,13 @@ fn when_free<T>(attempt: fn() -> T fails error.Error) -> T fails error.Error {
 
 // The replay has every record that was added, and nothing else.
 spec fn is_complete(replay: Replay) -> Bool {
-  (every Replay.add(so_far, _) returned _ { so_far.history.is_prefix_of(replay.history) })
-    and (replay.history.is_empty()
-      or any Replay.add(so_far, _) returned _ { so_far.history == replay.history })
+  (every Replay.add(so_far, _) returned _ {
+    so_far.history.is_prefix_of(replay.history) and so_far.shots.is_prefix_of(replay.shots)
+  })
+    and ((replay.history.is_empty() and replay.shots.is_empty())
+      or any Replay.add(so_far, _) returned _ {
+        so_far.history == replay.history and so_far.shots == replay.shots
+      })
 }
 
 // Replays the log as it is now, without locking it.
@@ -152,7 +177,8 @@ pub fn load(folder: Path, scene_name: Name) -> Scene {
       from == folder
         and scene == scene_name
         and if last has_files(folder, name) returned false {
-          every slot: Slot { result.logged_at(slot) is none }
+          (every slot: Slot { result.logged_at(slot) is none })
+            and every take_name: Name { result.range_of(take_name) == whole_scene }
         } else {
           last read_log returned replay and identical(result, replay.scene)
         }
@@ -165,16 +191,25 @@ pub fn load(folder: Path, scene_name: Name) -> Scene {
   when_free(() => read_log(folder, name)).scene
 }
 
-// Saves all of the changes, or fails if one is refused. They're on disk when this returns.
-pub fn commit(folder: Path, scene_name: Name, changes: [Change]) {
-  // What's saved is these changes, as one record, in this scene's log.
+// Fails if one of the changes is refused, or if the shot is once they've been made.
+fn check(take scene: Scene, changes: [Change], shot: Shot?) {
+  changed = scene.after(changes)
+  if shot is some(asked) { _ = changed.after_shot(asked) }
+}
+
+// Saves all of the changes and the shot, or fails if one is refused. They're on disk when this
+// returns.
+pub fn commit(folder: Path, scene_name: Name, changes: [Change], shot: Shot? = none) {
+  // What's saved is these changes and this shot, as one record, in this scene's log.
   claim never uses wal.open_blocking except [open_log]
   claim before open_log(from, name) {
     from == folder and find_log(folder, scene_name) returned name
   }
 
   claim before wal.BlockingLog.append(_, saved) {
-    bytes.try_decode<Record>(saved) is some(record) and record.changes == changes
+    bytes.try_decode<Record>(saved) is some(record)
+      and record.changes == changes
+      and record.shot == shot
   }
 
   claim wal.BlockingLog.append.calls.size <= 1
@@ -193,16 +228,24 @@ pub fn commit(folder: Path, scene_name: Name, changes: [Change]) {
     }
   }
 
+  claim before wal.BlockingLog.append(_, _) {
+    last Scene.after returned confirmed
+      and if shot is some(asked) { is_shot_allowed(confirmed, asked) }
+  }
+
   // They're only refused if one isn't allowed, and then nothing is saved.
   claim if fails Refusal(_) { wal.BlockingLog.append never called }
   claim if fails Refusal(_) {
     (last has_files returned false and not are_allowed(Scene.new(), changes))
       or any open_log returned (_, replay) { not are_allowed(replay.scene, changes) }
+      or (shot is some(asked)
+        and last Scene.after returned changed
+        and not is_shot_allowed(changed, asked))
   }
 
   // Opening a log creates it, which a command that will be refused shouldn't do.
   name = find_log(folder, scene_name)
-  if not has_files(folder, name) { _ = Scene.new().after(changes) }
+  if not has_files(folder, name) { check(Scene.new(), changes, shot) }
 
   var (log, replay) = when_free(() => open_log(folder, name))
   prove every slot: Slot {
@@ -212,6 +255,6 @@ pub fn commit(folder: Path, scene_name: Name, changes: [Change]) {
     scenes.changes_add_up(replay.history, changes, slot)
   }
 
-  _ = replay.scene.after(changes)
-  log.append(bytes.encode(Record { changes }))
+  check(replay.scene, changes, shot)
+  log.append(bytes.encode(Record { changes, shot }))
 }

@@ -1,4 +1,5 @@
 import system { FakeDisk }
+import matching/ranges { Range }
 import matching/scenes { Action, Slot }
 
 with Fs, Disk, FileInfo, FileControl = FakeDisk.new()
@@ -50,6 +51,26 @@ test "if one change is refused, none is saved" {
   changes = [Change { slot: cup, action: :log(:left) }, Change { slot: cup, action: :log(:both) }]
   expect commit("shoot", "12", changes) fails scenes.Refusal(_)
   expect load("shoot", "12").logged_at(cup) is none
+}
+
+test "a take's latest range is replayed, beside its entries" {
+  commit("shoot", "12", [Change { slot: cup, action: :log(:left) }])
+  for range in [Range { first: 3, last: 3 }, whole_scene, Range { first: 2, last: 6 }] {
+    commit("shoot", "12", [], Shot { take_name: "1", range })
+    scene = load("shoot", "12")
+    expect scene.range_of("1") == range and scene.range_of("2") == whole_scene
+    expect scene.logged_at(cup) == :left
+  }
+}
+
+test "a range that's refused isn't saved" {
+  late = Shot { take_name: "1", range: Range { first: 4, last: 6 } }
+  expect commit("shoot", "12", [], late) fails scenes.Refusal(:unknown_take(_))
+  expect not has_files("shoot", log_name("12"))
+
+  commit("shoot", "12", [Change { slot: cup, action: :log(:left) }])
+  expect commit("shoot", "12", [], late) fails scenes.Refusal(:leaves_entry_outside(_, 3))
+  expect load("shoot", "12").range_of("1") == whole_scene
 }
 
 test "a record that can't be read is damage, and isn't skipped" {
