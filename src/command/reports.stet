@@ -6,7 +6,7 @@ import matching/scenes { Action, Change, Refusal, Scene, Slot }
 import matching/spans { Comparison, Note, Positions, Span }
 import ./wording {
   are_entries_of, confirmation_wording, difference_wording, is_entry_row, is_listed, is_row_for,
-  lines_wording, note_wording,
+  lines_wording, note_wording, take_wording,
 }
 
 fn place(slot: Slot) -> Text { "take {slot.take_name}, line {slot.line}: {slot.prop}" }
@@ -112,15 +112,24 @@ fn difference(each: Positions) -> Text {
   "{each.prop} ({position(each.in_a)} / {position(each.in_b)})"
 }
 
+fn take_label(take_name: Name) -> Text {
+  claim result == take_wording(take_name)
+
+  "take {take_name}"
+}
+
 fn row(span: Span) -> List<Text> {
   claim is_row_for(result, span)
 
-  // The editor is never told to cut where a prop differs.
-  claim result.has("match") == span.differences.is_empty()
+  // The editor is never told to cut where a prop differs, or on a line that wasn't shot.
+  claim result.has("match") == (span.verdict is :matching)
 
   lines = line_range(span.lines)
-  if span.differences.is_empty() { return [lines, "match"] }
-  [lines, "differ", span.differences.map(difference).join(", ")]
+  match span.verdict {
+    :matching => [lines, "match"]
+    :differing(differences) => [lines, "differ", differences.map(difference).join(", ")]
+    :unshot(names) => [lines, "unshot", names.map(take_label).join(", ")]
+  }
 }
 
 fn note_line(note: Note) -> Text {

@@ -28,18 +28,22 @@ internal spec fn difference_wording(each: Positions) -> [u8] {
   Str(each.prop) + " (" + hold_wording(each.in_a) + " / " + hold_wording(each.in_b) + ")"
 }
 
-// The row has the span's lines, and either says that they match or has all of its differences.
+internal spec fn take_wording(take_name: Name) -> [u8] { "take " + Str(take_name) }
+
+// The row has the span's lines, and says that they match, or has all of their differences, or names
+// the takes that lack them.
 internal spec fn is_row_for(cells: [Text], span: Span) -> Bool {
-  if span.differences.is_empty() {
-    cells.size == 2
-      and cells[0] == lines_wording(span.lines.first, span.lines.last)
-      and cells[1] == "match"
-  } else {
-    cells.size == 3
-      and cells[0] == lines_wording(span.lines.first, span.lines.last)
-      and cells[1] == "differ"
-      and cells[2] == span.differences.map(each => difference_wording(each)).join(", ")
-  }
+  cells.size > 0
+    and cells[0] == lines_wording(span.lines.first, span.lines.last)
+    and match span.verdict {
+      :matching => cells.size == 2 and cells[1] == "match"
+      :differing(differences) => cells.size == 3
+        and cells[1] == "differ"
+        and cells[2] == differences.map(each => difference_wording(each)).join(", ")
+      :unshot(names) => cells.size == 3
+        and cells[1] == "unshot"
+        and cells[2] == names.map(each => take_wording(each)).join(", ")
+    }
 }
 
 internal spec fn note_wording(note: Note) -> [u8] {

@@ -13,3 +13,23 @@ pub fn Range.has(self, line: Line) -> Bool {
 
   @first <= line <= @last
 }
+
+// Returns the last line before the range next starts or ends.
+pub fn Range.steady_through(self, line: Line) -> Line {
+  claim result >= line
+  claim every later: Line {
+    if line <= later <= result { @has(later) == @has(line) }
+  }
+
+  if line < @first { @first - 1 } else if line <= @last { @last } else { end_of_scene }
+}
+
+// Returns the lines that are in both, or none if there aren't any.
+pub fn Range.overlap(self, other: Range) -> Range? {
+  claim every line: Line {
+    (result is some(both) and both.has(line)) == (@has(line) and other.has(line))
+  }
+
+  (first, last) = (max(@first, other.first), min(@last, other.last))
+  if first <= last { Range { first, last } } else { none }
+}

@@ -10,8 +10,12 @@ pub data Takes { a: Name, b: Name }
 // Where a prop is in each take. None means that the take hasn't logged it yet.
 pub data Positions { prop: Name, in_a: Hold?, in_b: Hold? }
 
-// The takes match on these lines if there are no differences.
-pub data Span { lines: Range, differences: List<Positions> }
+pub type Verdict =
+  | matching
+  | differing(List<Positions>)
+  | unshot(List<Name>)  // the takes whose ranges lack the lines
+
+pub data Span { lines: Range, verdict: Verdict }
 
 // A tracked prop that some lines weren't checked for. `first_line` has its first entry in either
 // take, and is none if neither has one.
@@ -59,6 +63,15 @@ spec fn is_safe_cut(scene: Scene, takes: Takes, line: Line) -> Bool {
   }
 }
 
+// The line is in both takes' ranges.
+spec fn is_covered(scene: Scene, takes: Takes, line: Line) -> Bool {
+  scene.range_of(takes.a).has(line) and scene.range_of(takes.b).has(line)
+}
+
+spec fn is_match(scene: Scene, takes: Takes, line: Line) -> Bool {
+  is_covered(scene, takes, line) and is_safe_cut(scene, takes, line)
+}
+
 spec fn has_every_prop(props: [Name], scene: Scene) -> Bool {
   every slot: Slot {
     if scene.hold_at(slot) is not none { props.has(slot.prop) }
@@ -90,18 +103,52 @@ fn differences_at(scene: Scene, takes: Takes, props: [Name], line: Line) -> List
   places.filter(each => each.in_a != each.in_b)
 }
 
-// Returns the last line before either take's next entry.
+// These are the takes whose ranges lack the line, once each and in the order that they were given.
+spec fn are_lacking(names: [Name], scene: Scene, takes: Takes, line: Line) -> Bool {
+  match (scene.range_of(takes.a).has(line), scene.range_of(takes.b).has(line)) {
+    (true, true) => names.is_empty()
+    (false, true) => names == [takes.a]
+    (true, false) => names == [takes.b]
+    (false, false) => if takes.a == takes.b {
+      names == [takes.a]
+    } else {
+      names == [takes.a, takes.b]
+    }
+  }
+}
+
+fn takes_lacking(scene: Scene, takes: Takes, line: Line) -> List<Name> {
+  claim are_lacking(result, scene, takes, line)
+
+  var lacking = List<Name>()
+  if not scene.range_of(takes.a).has(line) { lacking.push(takes.a) }
+  if not scene.range_of(takes.b).has(line) and takes.b != takes.a { lacking.push(takes.b) }
+  lacking
+}
+
+fn verdict_at(scene: Scene, takes: Takes, props: [Name], line: Line) -> Verdict {
+  lacking = takes_lacking(scene, takes, line)
+  if not lacking.is_empty() { return :unshot(lacking) }
+
+  differences = differences_at(scene, takes, props, line)
+  if differences.is_empty() { :matching } else { :differing(differences) }
+}
+
+// Returns the last line before either take's next entry, or the next start or end of its range.
 fn steady_through(scene: Scene, takes: Takes, props: [Name], line: Line) -> Line {
   claim result >= line
   claim every later: Line {
     if line <= later <= result {
-      differences_at(scene, takes, props, later) == differences_at(scene, takes, props, line)
+      verdict_at(scene, takes, props, later) == verdict_at(scene, takes, props, line)
     }
   }
 
-  var last = end_of_scene
+  var last =
+    min(scene.range_of(takes.a).steady_through(line), scene.range_of(takes.b).steady_through(line))
   for at, prop in props {
     invariant last >= line
+    invariant last <= scene.range_of(takes.a).steady_through(line)
+    invariant last <= scene.range_of(takes.b).steady_through(line)
     invariant every later: Line {
       if line <= later <= last {
         every done in props[..at] {
@@ -144,30 +191,35 @@ spec fn is_accurate(note: Note, scene: Scene, takes: Takes) -> Bool {
   }
 }
 
-// There's an accurate note for each of the props that's left out on some line, and for no other.
+// There's an accurate note for each of the props that's left out on some line that both takes
+// cover, and for no other.
 spec fn are_notes_for(notes: [Note], scene: Scene, takes: Takes, props: [Name]) -> Bool {
   (every prop in props {
     every line: Line {
-      if is_left_out(scene, takes, prop, line) { notes.any(note => note.prop == prop) }
+      if is_covered(scene, takes, line) and is_left_out(scene, takes, prop, line) {
+        notes.any(note => note.prop == prop)
+      }
     }
   })
     and every note in notes {
-      props.has(note.prop)
-        and is_accurate(note, scene, takes)
-        and any line: Line { is_left_out(scene, takes, note.prop, line) }
+      props.has(note.prop) and is_accurate(note, scene, takes) and any line: Line {
+        is_covered(scene, takes, line) and is_left_out(scene, takes, note.prop, line)
+      }
     }
 }
 
-// A prop is left out from the first entry of any prop until its own, so it has a note unless those
-// are on the same line.
+// A prop is left out from the first entry of any prop until its own, so it has a note unless it
+// has come in by the first such line that both takes cover.
 fn notes_for(scene: Scene, takes: Takes, props: [Name]) -> List<Note> {
   claim if has_every_prop(props, scene) { are_notes_for(result, scene, takes, props) }
   claim if are_in_order(props) { are_in_order(result.map(note => note.prop)) }
 
   start = start_line(scene, takes, props) else return []
+  covered = scene.range_of(takes.a).overlap(scene.range_of(takes.b)) else return []
+  checked = covered.overlap(Range { first: start, last: end_of_scene }) else return []
   props
     .map(prop => Note { prop, first_line: first_line(scene, takes, prop) })
-    .filter(note => note.first_line != start)
+    .filter(note => not (note.first_line is some(line) and line <= checked.first))
 }
 
 // The spans follow each other from line 1 to `last`, with no gap and no overlap.
@@ -180,20 +232,25 @@ spec fn run_through(spans: [Span], last: Int) -> Bool {
     }
 }
 
-// Each span's differences are those of every line in it.
+// Each span's verdict is that of every line in it.
 spec fn are_exact(spans: [Span], scene: Scene, takes: Takes, props: [Name]) -> Bool {
   every span in spans {
     every line: Line {
-      if span.lines.has(line) {
-        span.differences == differences_at(scene, takes, props, line)
-      }
+      if span.lines.has(line) { span.verdict == verdict_at(scene, takes, props, line) }
     }
   }
 }
 
 // No span could take in a line from its neighbor.
 spec fn are_longest(spans: [Span]) -> Bool {
-  every i in 1..spans.size { spans[i - 1].differences != spans[i].differences }
+  every i in 1..spans.size { spans[i - 1].verdict != spans[i].verdict }
+}
+
+// A verdict that the takes differ names some props, in order.
+spec fn names_props_in_order(verdict: Verdict) -> Bool {
+  if verdict is :differing(named) {
+    named.size > 0 and are_in_order(named.map(each => each.prop))
+  }
 }
 
 proof fn safe_cut_has_no_differences(scene: Scene, takes: Takes, props: [Name], line: Line) {
@@ -205,7 +262,7 @@ proof fn safe_cut_has_no_differences(scene: Scene, takes: Takes, props: [Name], 
   }
 }
 
-// Divides the whole scene into spans, each as long as its differences stay the same. It steps from
+// Divides the whole scene into spans, each as long as its verdict stays the same. It steps from
 // entry to entry, so high line numbers cost nothing.
 pub fn compare(scene: Scene, takes: Takes) -> Comparison {
   claim terminates
@@ -218,7 +275,7 @@ pub fn compare(scene: Scene, takes: Takes) -> Comparison {
   claim every span in result.spans {
     every logged: Slot {
       every line: Line {
-        if span.differences.is_empty()
+        if span.verdict is :matching
             and span.lines.has(line)
             and scene.logged_at(logged) is not none {
           agrees(scene, takes, logged.prop, line)
@@ -229,30 +286,44 @@ pub fn compare(scene: Scene, takes: Takes) -> Comparison {
     }
   }
 
+  // A line neither matches nor differs just when a take lacks it, and then those takes are named.
+  claim every span in result.spans {
+    every line: Line {
+      if span.lines.has(line) {
+        if span.verdict is :unshot(names) {
+          not is_covered(scene, takes, line) and are_lacking(names, scene, takes, line)
+        } else {
+          is_covered(scene, takes, line)
+        }
+      }
+    }
+  }
+
   // No safe cut is hidden from the editor, and no matching span runs into another.
   claim every span in result.spans {
     every line: Line {
-      if span.lines.has(line) and is_safe_cut(scene, takes, line) { span.differences.is_empty() }
+      if span.lines.has(line) and is_match(scene, takes, line) { span.verdict is :matching }
     }
   }
 
   claim every i in 1..result.spans.size {
-    not (result.spans[i - 1].differences.is_empty() and result.spans[i].differences.is_empty())
+    not (result.spans[i - 1].verdict is :matching and result.spans[i].verdict is :matching)
   }
 
-  // Each line names the tracked props that differ on it, and none that's left out.
+  // Each line that both takes cover names the tracked props that differ on it, and none that's left
+  // out.
   claim every span in result.spans {
     every line: Line {
       every prop: Name {
-        if span.lines.has(line) {
-          span.differences.any(each => each.prop == prop)
+        if span.lines.has(line) and is_covered(scene, takes, line) {
+          (span.verdict is :differing(named) and named.any(each => each.prop == prop))
             == (scene.tracked_props().has(prop) and differs(scene, takes, prop, line))
         }
       }
     }
   }
 
-  claim every span in result.spans { are_in_order(span.differences.map(each => each.prop)) }
+  claim every span in result.spans { names_props_in_order(span.verdict) }
   claim are_notes_for(result.notes, scene, takes, scene.tracked_props())
   claim are_in_order(result.notes.map(note => note.prop))
 
@@ -270,14 +341,14 @@ pub fn compare(scene: Scene, takes: Takes) -> Comparison {
     invariant run_through(spans, line - 1)
     invariant are_exact(spans, scene, takes, props)
     invariant are_longest(spans)
-    invariant every span in spans { are_in_order(span.differences.map(each => each.prop)) }
+    invariant every span in spans { names_props_in_order(span.verdict) }
 
     last = steady_through(scene, takes, props, line)
-    differences = differences_at(scene, takes, props, line)
-    if edit spans.last() is some(previous) and previous.differences == differences {
+    verdict = verdict_at(scene, takes, props, line)
+    if edit spans.last() is some(previous) and previous.verdict == verdict {
       previous.lines.last = last
     } else {
-      spans.push(Span { lines: Range { first: line, last }, differences })
+      spans.push(Span { lines: Range { first: line, last }, verdict })
     }
 
     if last == end_of_scene {

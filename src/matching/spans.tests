@@ -1,4 +1,4 @@
-import ./scenes { Action, Change }
+import ./scenes { Action, Change, Shot }
 
 const one_and_two = Takes { a: "1", b: "2" }
 
@@ -13,7 +13,7 @@ fn scene_of(entries: [(Name, Line, Name, Hold)]) -> Scene {
 
 fn matching(scene: Scene) -> List<(Int, Int)> {
   compare(scene, one_and_two).spans
-    .filter(span => span.differences.is_empty())
+    .filter(span => span.verdict is :matching)
     .map(span => (Int(span.lines.first), Int(span.lines.last)))
 }
 
@@ -28,8 +28,8 @@ test "a span carries on where both takes move a prop on the same line" {
   ])
 
   expect matching(scene) == [(1, 7), (9, end_of_scene)]
-  expect compare(scene, one_and_two).spans[1].differences
-    == [Positions { prop: "cup", in_a: :both, in_b: :right }]
+  expect compare(scene, one_and_two).spans[1].verdict
+    == :differing([Positions { prop: "cup", in_a: :both, in_b: :right }])
 }
 
 test "different surfaces don't match" {
@@ -63,6 +63,45 @@ test "an entry can be on the highest line" {
   scene =
     scene_of([("1", 1, "cup", :left), ("2", 1, "cup", :left), ("2", end_of_scene, "cup", :both)])
   expect matching(scene) == [(1, end_of_scene - 1)]
+}
+
+fn shoot(edit scene: Scene, take_name: Name, first: Line, last: Line) {
+  scene.set_range(Shot { take_name, range: Range { first, last } })
+}
+
+fn verdicts(scene: Scene, a: Name, b: Name) -> List<(Int, Verdict)> {
+  compare(scene, Takes { a, b }).spans.map(span => (Int(span.lines.first), span.verdict))
+}
+
+test "lines outside a range are unshot, and share a span while the same takes lack them" {
+  var scene = scene_of([("1", 2, "cup", :left), ("2", 4, "cup", :left), ("2", 8, "cup", :both)])
+  shoot(edit scene, "1", 2, 6)
+  shoot(edit scene, "2", 4, 9)
+  expect verdicts(scene, "2", "1") == [
+    (1, :unshot(["2", "1"])),
+    (2, :unshot(["2"])),
+    (4, :matching),
+    (7, :unshot(["1"])),
+    (10, :unshot(["2", "1"])),
+  ]
+
+  expect verdicts(scene, "1", "1") == [(1, :unshot(["1"])), (2, :matching), (7, :unshot(["1"]))]
+}
+
+test "a prop has a note only if it's left out on a line that both takes cover" {
+  var scene = scene_of([
+    ("1", 1, "cup", :left),
+    ("1", 5, "hat", :left),
+    ("1", 6, "key", :left),
+    ("2", 9, "mug", :left),
+  ])
+  shoot(edit scene, "1", 1, 6)
+  shoot(edit scene, "2", 5, 9)
+  expect compare(scene, one_and_two).notes
+    == [Note { prop: "key", first_line: 6 }, Note { prop: "mug", first_line: 9 }]
+
+  shoot(edit scene, "2", 7, 9)
+  expect compare(scene, one_and_two).notes == []
 }
 
 // With so few choices, the takes often agree.
@@ -129,9 +168,10 @@ test "the spans agree with a line-by-line model" (log: List<Logged>) {
       }
     }
 
-    if expected.last()?.differences == differences { continue }
+    verdict: Verdict = if differences.is_empty() { :matching } else { :differing(differences) }
+    if expected.last()?.verdict == verdict { continue }
     if edit expected.last() is some(previous) { previous.lines.last = line - 1 }
-    expected.push(Span { lines: Range { first: line, last: end_of_scene }, differences })
+    expected.push(Span { lines: Range { first: line, last: end_of_scene }, verdict })
   }
 
   expect compare(scene_from(log), one_and_two).spans == expected
