@@ -319,12 +319,101 @@ test "compare refuses a scene or a take that has no entries" with scenarios {
   })
 }
 
+fn log_a_pickup() {
+  _ = cuts("log 12 1 1 cup=left")
+  _ = cuts("log 12 2 1 cup=left")
+  _ = cuts("log 12 2 9 cup=right letter=both")
+  _ = cuts("log 12 3 15 cup=right letter=both")
+  expect cuts("shot 12 1 1 6") == "shot scene 12, take 1: 1-6\n"
+}
+
+test "a take that broke off can't be logged or matched past its range" with scenarios {
+  with_tool(() => {
+    log_a_pickup()
+    expect_failure(
+      "log 12 1 9 cup=right letter=both",
+      1,
+      "nothing was saved. In take 1, line 9 is outside the take's range, 1-6",
+    )
+    expect cuts("compare 12 1 2") == """
+      1-6    match
+      7-end  unshot  take 1
+      note: letter is not logged in either take before line 9
+
+      """
+    expect cuts("shot 12 3 15 20") == "shot scene 12, take 3: 15-20\n"
+    expect cuts("compare 12 3 1") == """
+      1-6     unshot  take 3
+      7-14    unshot  take 3, take 1
+      15-20   unshot  take 1
+      21-end  unshot  take 3, take 1
+
+      """
+  })
+}
+
+test "show confirms the range of each take that it lists, after its table" with scenarios {
+  with_tool(() => {
+    for take_name in [10, 9, 8, 7] { _ = cuts("log 12 {take_name} 5 cup=left") }
+    expect cuts("shot 12 10 5 5") == "shot scene 12, take 10: 5\n"
+    expect cuts("shot 12 9 2 End") == "shot scene 12, take 9: 2-end\n"
+    _ = cuts("shot 12 8 2 6")
+    expect cuts("shot 12 8 1 end") == "shot scene 12, take 8: 1-end\n"
+    _ = cuts("shot 12 7 2 6")
+    _ = cuts("retract 12 7 5 cup")
+    expect cuts("show 12") == """
+      take  line  prop  hold
+      8     5     cup   left
+      9     5     cup   left
+      10    5     cup   left
+      shot scene 12, take 9: 2-end
+      shot scene 12, take 10: 5
+
+      """
+    expect cuts("show 12 10")
+      == "take  line  prop  hold\n10    5     cup   left\nshot scene 12, take 10: 5\n"
+    expect_failure("show 12 7", 1, "nothing is logged for scene 12, take 7")
+    expect_failure("compare 12 8 7", 1, "nothing is logged for scene 12, take 7")
+  })
+}
+
+test "a shot that's mistyped or refused changes nothing" with scenarios {
+  with_tool(() => {
+    log_a_pickup()
+    before = cuts("show 12")
+    expect_failure("shot 12 1 6 5", 2, "line 5 is before line 6. Give the earlier line first")
+    for last in ["0", "-1", "ned", "1-6", "9223372036854775808"] {
+      expect_failure("shot 12 1 1 {last}", 2, "\"{last}\" should be a line from 1, or end")
+    }
+
+    for rest in ["0 6", "end end", "1"] {
+      expect run_command("shoot shot 12 1 {rest}").exit_code == 2
+    }
+
+    expect_failure(
+      "shot 12 2 2 8",
+      1,
+      "nothing was saved. In take 2, line 1 has an entry, which would be outside 2-8",
+    )
+    for command in ["shot 12 4 1 6", "shot 12 4 1 end", "shot 21 4 1 6"] {
+      expect_failure(
+        command,
+        1,
+        "nothing was saved. In take 4, nothing is logged yet. Log an entry first",
+      )
+    }
+
+    expect cuts("show 12") == before and read_file_bytes("shoot/scene-21.0") is none
+  })
+}
+
 // Each kind of write, to follow `log_two_takes`.
 table Write | arguments: Str {
   log       | "shoot log 12 1 5 cup=right key=on:bar"
   correct   | "shoot correct 12 2 1 cup=both key=both"
   retract   | "shoot retract 12 2 1 key"
   rival_log | "shoot log 12 1 5 cup=both"
+  shot      | "shoot shot 12 1 1 4"
   new_scene | "shoot log 13 1 1 hat=left bag=right"
 }
 
@@ -561,6 +650,8 @@ test "a log from the first release is still found, replayed and added to" with s
       """
     _ = cuts("log 'Caf\u{e9} 1/A' 1 300 cup=both 'key=on:Side Table'")
     expect cuts("compare 'Caf\u{e9} 1/A' 1 2") == "1-end  match\n"
+    _ = cuts("shot 'Caf\u{e9} 1/A' 1 1 300")
+    expect cuts("compare 'Caf\u{e9} 1/A' 1 2") == "1-300    match\n301-end  unshot  take 1\n"
   })
 }
 
@@ -672,6 +763,7 @@ test "each command takes a scene's name of up to 246 bytes, and calls a longer o
     for (verb, rest) in [
       ("log", "1 1 cup=left"),
       ("correct", "1 1 cup=both"),
+      ("shot", "1 1 6"),
       ("show", ""),
       ("compare", "1 1"),
       ("retract", "1 1 cup"),

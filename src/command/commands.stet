@@ -6,13 +6,13 @@ import error
 import io
 import system
 import matching/holds { Hold, Line, Name }
-import matching/scenes { Action, Change, Refusal, Scene, Slot }
+import matching/scenes { Action, Change, Refusal, Scene, Shot, Slot }
 import matching/spans { Takes }
 import server/wal
 import storage/journal
 import ./operands { BadOperand }
 import ./reports
-import ./wording { confirmation_wording }
+import ./wording { confirmation_wording, shot_wording }
 
 // Logs which hand holds each prop in each take, and finds the lines where two takes match.
 // The record is kept in FOLDER. A HOLD is left, right, both or on:SURFACE.
@@ -27,6 +27,8 @@ pub type Command =
   | correct(scene: Text, take_name: Text, line: Line, entries: Operands)
   // remove an entry that was logged by mistake
   | retract(scene: Text, take_name: Text, line: Line, prop: Text)
+  // set the lines that a take covers, where LAST may be end
+  | shot(scene: Text, take_name: Text, first: Line, last: Text)
   // list a scene's entries, or one take's
   | show(scene: Text, take_name: Text?)
   // list the spans where two takes match, and the props that differ elsewhere
@@ -64,8 +66,18 @@ spec fn asks_for(command: Command, scene_name: Name, changes: [Change]) -> Bool 
           and change.action is :retract
           and Name.read(prop) == change.slot.prop
       }
+    :shot(scene, _, _, _) => Name.read(scene) == scene_name and changes.is_empty()
     :show(_, _) | :compare(_, _, _) => false
   }
+}
+
+// The command was typed for this shot, or for none.
+spec fn asks_for_shot(command: Command, shot: Shot?) -> Bool {
+  :shot(_, take_name, first, last) = command else return shot is none
+  shot is some(asked)
+    and Name.read(take_name) == asked.take_name
+    and asked.range.first == first
+    and operands.names_line(last, asked.range.last)
 }
 
 fn changes_at(
@@ -111,14 +123,20 @@ fn load(folder: Path, scene_name: Name, take_names: [Name]) -> Scene {
 // Returns what to print.
 fn execute(folder: Path, command: Command) -> Text {
   // What's saved is what was typed, all at once, and it's confirmed only after it's saved.
-  claim before journal.commit(into, scene_name, changes, _) {
-    into == folder and asks_for(command, scene_name, changes)
+  claim before journal.commit(into, scene_name, changes, shot) {
+    into == folder and asks_for(command, scene_name, changes) and asks_for_shot(command, shot)
   }
 
   claim journal.commit.calls.size <= 1
   claim if succeeds and command is :log(_, _, _, _) | :correct(_, _, _, _) | :retract(_, _, _, _) {
     any journal.commit(_, scene_name, changes, _) returned _ {
       result == changes.map(change => confirmation_wording(scene_name, change)).join("")
+    }
+  }
+
+  claim if succeeds and command is :shot(_, _, _, _) {
+    any journal.commit(_, scene_name, _, shot) returned _ {
+      shot is some(saved) and result == shot_wording(scene_name, saved)
     }
   }
 
@@ -152,9 +170,10 @@ fn execute(folder: Path, command: Command) -> Text {
       from == folder
         and Name.read(scene) == scene_name
         and if typed_take is some(typed) {
-          Name.read(typed) is some(take_name) and result == reports.entries(loaded, take_name)
+          Name.read(typed) is some(take_name)
+            and result == reports.listing(scene_name, loaded, take_name)
         } else {
-          result == reports.entries(loaded, none)
+          result == reports.listing(scene_name, loaded, none)
         }
     }
   }
@@ -175,10 +194,24 @@ fn execute(folder: Path, command: Command) -> Text {
 
       save(folder, scene, [Change { slot, action: :retract }])
     }
-    :show(scene, none) => reports.entries(load(folder, operands.name("scene", scene), []), none)
+    :shot(scene, take_name, first, last) => {
+      scene_name = operands.name("scene", scene)
+      shot = Shot {
+        take_name: operands.name("take", take_name),
+        range: operands.range(first, operands.last_line(last)),
+      }
+
+      journal.commit(folder, scene_name, [], shot)
+      reports.shot_confirmation(scene_name, shot)
+    }
+    :show(scene, none) => {
+      scene_name = operands.name("scene", scene)
+      reports.listing(scene_name, load(folder, scene_name, []), none)
+    }
     :show(scene, some(typed)) => {
       take_name = operands.name("take", typed)
-      reports.entries(load(folder, operands.name("scene", scene), [take_name]), take_name)
+      scene_name = operands.name("scene", scene)
+      reports.listing(scene_name, load(folder, scene_name, [take_name]), take_name)
     }
     :compare(scene, a, b) => {
       takes = Takes { a: operands.name("take", a), b: operands.name("take", b) }

@@ -1,5 +1,6 @@
-// Turns what was typed into names and holds.
-import matching/holds { Hold, Name }
+// Turns what was typed into names, lines and holds.
+import matching/holds { Hold, Line, Name, end_of_scene }
+import matching/ranges { Range }
 
 internal data BadOperand { message: Text }
 
@@ -20,6 +21,33 @@ internal fn lone_prop(typed: Str) -> Name {
   }
 
   name("prop", typed)
+}
+
+// The operand is this line's number, or `end` for the highest line.
+internal spec fn names_line(operand: Str, line: Line) -> Bool {
+  if operand.equals_no_case_ascii("end") { line == end_of_scene } else { operand.to_int() == line }
+}
+
+internal fn last_line(typed: Str) -> Line {
+  claim if succeeds { names_line(typed, result) }
+
+  if typed.equals_no_case_ascii("end") { return end_of_scene }
+  if typed.to_int() is some(number) and Line.of(number) is some(line) { return line }
+  fail BadOperand { message: "\"{typed}\" should be a line from 1, or end" }
+}
+
+internal fn range(first: Line, last: Line) -> Range {
+  claim if first <= last {
+    succeeds and result.first == first and result.last == last
+  } else {
+    fails
+  }
+
+  if last < first {
+    fail BadOperand { message: "line {last} is before line {first}. Give the earlier line first" }
+  }
+
+  Range { first, last }
 }
 
 // The operand is PROP=HOLD, for this prop and this hold.

@@ -1,12 +1,12 @@
 // The words that the command prints.
 import unicode
-import matching/holds { Hold, Line, Name, end_of_scene }
-import matching/ranges { Range }
-import matching/scenes { Action, Change, Refusal, Scene, Slot }
+import matching/holds { Hold, Line, Name, end_of_scene, take_order }
+import matching/ranges { Range, whole_scene }
+import matching/scenes { Action, Change, Refusal, Scene, Shot, Slot }
 import matching/spans { Comparison, Note, Positions, Span }
 import ./wording {
-  are_entries_of, confirmation_wording, difference_wording, is_entry_row, is_listed, is_row_for,
-  lines_wording, note_wording, take_wording,
+  are_entries_of, are_shots_of, confirmation_wording, difference_wording, is_entry_row, is_listed,
+  is_row_for, lines_wording, note_wording, shot_wording, take_wording,
 }
 
 fn place(slot: Slot) -> Text { "take {slot.take_name}, line {slot.line}: {slot.prop}" }
@@ -20,6 +20,12 @@ internal fn confirmation(scene_name: Name, change: Change) -> Text {
     :correct(hold) => "corrected {where_it_is}={hold.text()}\n"
     :retract => "retracted {where_it_is}\n"
   }
+}
+
+internal fn shot_confirmation(scene_name: Name, shot: Shot) -> Text {
+  claim result == shot_wording(scene_name, shot)
+
+  "shot scene {scene_name}, take {shot.take_name}: {line_range(shot.range)}\n"
 }
 
 fn outside_range(take_name: Name, line: Line, range: Range) -> Text {
@@ -64,16 +70,12 @@ fn sorted_entries(scene: Scene, only_take: Name?) -> List<(Slot, Hold)> {
     }
   }
 
-  // Shorter names come first, so that take 9 is before take 10.
-  found.sort_by(
-    ((slot, _)) => (Str(slot.take_name).size, Str(slot.take_name), slot.line, Str(slot.prop))
-  )
-
+  found.sort_by(((slot, _)) => (take_order(slot.take_name), slot.line, Str(slot.prop)))
   found
 }
 
 // Gives each entry a row, under a heading.
-internal fn entries(scene: Scene, only_take: Name?) -> Text {
+fn entries(scene: Scene, only_take: Name?) -> Text {
   claim any sorted_entries(from, wanted) returned found {
     identical(from, scene)
       and wanted == only_take
@@ -94,6 +96,26 @@ internal fn entries(scene: Scene, only_take: Name?) -> Text {
   }
 
   unicode.format_table(rows, [])
+}
+
+// Returns the ranges of the takes that `entries` lists, in its order.
+fn listed_shots(scene: Scene, only_take: Name?) -> List<Shot> {
+  claim are_shots_of(result, scene, only_take)
+
+  scene.take_names()
+    .filter(take_name => only_take is none or only_take == take_name)
+    .map(take_name => Shot { take_name, range: scene.range_of(take_name) })
+    .filter(shot => shot.range != whole_scene)
+}
+
+// Lists the entries, and then confirms the range of each of their takes that has one.
+internal fn listing(scene_name: Name, scene: Scene, only_take: Name?) -> Text {
+  claim result
+    == entries(scene, only_take)
+      + listed_shots(scene, only_take).map(shot => shot_wording(scene_name, shot)).join("")
+
+  entries(scene, only_take)
+    + listed_shots(scene, only_take).map(shot => shot_confirmation(scene_name, shot)).join("")
 }
 
 fn line_range(range: Range) -> Text {

@@ -1,7 +1,8 @@
 // What the reports have to say, for their claims. None of this is built, and it calls none of the
 // code that it judges.
 import matching/holds { Hold, Name, end_of_scene }
-import matching/scenes { Change, Scene, Slot }
+import matching/ranges { whole_scene }
+import matching/scenes { Change, Scene, Shot, Slot }
 import matching/spans { Note, Positions, Span }
 
 internal spec fn hold_wording(hold: Hold?) -> [u8] {
@@ -68,6 +69,16 @@ internal spec fn are_entries_of(found: [(Slot, Hold)], scene: Scene, only_take: 
   }
 }
 
+// These are the ranges of the takes that have both a range and a listed entry, and no others.
+internal spec fn are_shots_of(found: [Shot], scene: Scene, only_take: Name?) -> Bool {
+  (every shot in found { shot.range == scene.range_of(shot.take_name) }) and every name: Name {
+    found.any(shot => shot.take_name == name)
+      == (scene.has_take(name)
+        and (only_take is none or only_take == name)
+        and scene.range_of(name) != whole_scene)
+  }
+}
+
 internal spec fn is_entry_row(cells: [Text], slot: Slot, hold: Hold) -> Bool {
   cells.size == 4
     and cells[0] == Str(slot.take_name)
@@ -91,4 +102,14 @@ internal spec fn confirmation_wording(scene_name: Name, change: Change) -> [u8] 
     :correct(hold) => "corrected " + place + "=" + hold_wording(hold) + "\n"
     :retract => "retracted " + place + "\n"
   }
+}
+
+internal spec fn shot_wording(scene_name: Name, shot: Shot) -> [u8] {
+  "shot scene "
+    + Str(scene_name)
+    + ", take "
+    + Str(shot.take_name)
+    + ": "
+    + lines_wording(shot.range.first, shot.range.last)
+    + "\n"
 }

@@ -14,6 +14,9 @@ pub fn Name.read(typed: Str) -> Name? {
   Name.of(spelling)
 }
 
+// Sorts takes as they're listed. Shorter names come first, so that take 9 is before take 10.
+pub fn take_order(take_name: Name) -> (Int, Str) { (Str(take_name).size, Str(take_name)) }
+
 // The names are sorted, and none is repeated.
 pub spec fn are_in_order(names: [Name]) -> Bool {
   every j in 0..names.size {

@@ -1,7 +1,7 @@
 pub module
 
 // A scene's entries, its takes' ranges, and the rules for changing them.
-import ./holds { Hold, Line, Name, are_in_order, end_of_scene }
+import ./holds { Hold, Line, Name, are_in_order, end_of_scene, take_order }
 import ./ranges { Range, whole_scene }
 import ./tracks { Track }
 
@@ -302,4 +302,12 @@ pub fn Scene.has_take(self, take_name: Name) -> Bool {
 
   proof first_entries_are_logged(self)
   @tracks.any((key, track) => key.0 == take_name and not track.entries.is_empty())
+}
+
+// Returns the takes that have an entry, in the order that they're listed.
+pub fn Scene.take_names(self) -> List<Name> {
+  claim every take_name: Name { result.has(take_name) == @has_take(take_name) }
+
+  logged = @tracks.filter_map((key, track) => if track.entries.is_empty() { none } else { key.0 })
+  Set.of(logged).keys().sorted_by(take_name => take_order(take_name))
 }
