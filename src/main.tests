@@ -4,7 +4,7 @@ import server/scenarios {
   CommandResult, check_all_or_nothing, check_concurrent, power_loss, read_file_bytes, remove_file,
   run_command, set_disk_fault, start_command, write_file,
 }
-import ./model { Edit, Model, Verb }
+import ./model { Coverage, Edit, Model, Verb }
 
 fn with_tool(steps: fn()) { scenarios.run(main, autostart: false, steps) }
 
@@ -511,7 +511,8 @@ data Step {
   in_take: FewTakes,
   line: FewLines,
   operands: Operands,
-  other_take: FewTakes,  // to compare with afterward
+  shot: (FewLines, FewLines?)?,  // a range to give the take next
+  other_take: FewTakes,          // to compare with afterward
   loses_power: Bool,
 }
 
@@ -524,6 +525,16 @@ fn expect_rows(verb: Str, operands: [Text], expected: List<Text>?) {
   rows = outcome.stdout.lines().map(row => row.words().list().join(" "))
   exit_code = if expected is none { 1 } else { 0 }
   expect (verb, typed, Int(outcome.exit_code), rows) == (verb, typed, exit_code, expected else [])
+}
+
+fn check_shot(edit record: Model, scene: Text, take_name: Text, range: Coverage) {
+  if range.last is some(last) and last < range.first {
+    expect run_command("shoot shot {scene} '{take_name}' {range.first} {last}").exit_code == 2
+    return
+  }
+
+  operands: List<Text> = [scene, take_name, "{range.first}", range.last.map(n => "{n}") else "end"]
+  expect_rows("shot", operands, record.shoot(scene, take_name, range))
 }
 
 // Takes the step in the tool and in the model, and then compares two takes in both.
@@ -541,6 +552,10 @@ fn check_step(edit record: Model, step: Step) {
 
   command = Edit { verb: step.verb, scene, take_name, line: step.line.number, holds }
   expect_rows(step.verb.name, operands, record.write(command))
+  if step.shot is some((first, last)) {
+    check_shot(edit record, scene, take_name, Coverage { first: first.number, last: last?.number })
+  }
+
   if step.loses_power { power_loss() }
   expect_rows("compare", [scene, take_name, other], record.compare(scene, take_name, other))
 }
@@ -573,18 +588,21 @@ fn draw_step(edit rng: random.Rng, props: Int, holds: Int) -> Step {
     operands: List.filled_by(1 + rng.below(5), _ => {
       (Prop.all[rng.below(props)], FewHolds.all[rng.below(holds)])
     }),
+    shot: none,
     other_take: FewTakes.all[rng.below(4)],
     loses_power: rng.below(4) == 0,
   }
 }
 
 // Generated steps seldom correct an entry that's there, or fill two takes enough for them to match.
-// So here half of the steps go back to an earlier one, and some days have very few props.
+// So here half of the steps go back to an earlier one, and some days have very few props. On half
+// of the days, takes are given ranges.
 test "a day of logging and correcting agrees with the model" (seed: u64) with scenarios {
   set_time_limit(120s)
   with_tool(() => {
     var rng = random.new(seed), record = Model {}, earlier = List<Step>()
     (props, holds) = (1 + rng.below(5), 2 + rng.below(4))
+    has_ranges = rng.below(2) == 0
     for _ in 0..40 {
       var step = draw_step(edit rng, props, holds)
       if rng.below(2) == 0 and rng.choice(earlier) is some(logged) {
@@ -596,8 +614,12 @@ test "a day of logging and correcting agrees with the model" (seed: u64) with sc
         }
       }
 
-      check_step(edit record, step)
       earlier.push(step)
+      if has_ranges and rng.below(3) == 0 {
+        step.shot = (FewLines.all[rng.below(3)], FewLines.all.get(rng.below(5)))
+      }
+
+      check_step(edit record, step)
     }
 
     check_entries(record)

@@ -9,7 +9,26 @@ pub data Edit { verb: Verb, scene: Text, take_name: Text, line: Int, holds: List
 
 pub data Entry { scene: Text, take_name: Text, line: Int, prop: Text, hold: Text }
 
-pub data Model { entries: List<Entry> = [] }
+// A take's range. It runs to the end if `last` is none.
+pub data Coverage { first: Int, last: Int? }
+
+const everything = Coverage { first: 1, last: none }
+
+fn Coverage.covers(self, line: Int) -> Bool { line >= @first and line <= (@last else line) }
+
+fn Coverage.text(self) -> Text {
+  last = @last else return "{@first}-end"
+  if last == @first { "{last}" } else { "{@first}-{last}" }
+}
+
+pub data Model {
+  entries: List<Entry> = [],
+  ranges: Map<(Text, Text), Coverage> = Map(),  // by scene and take
+}
+
+fn Model.range(self, scene: Text, take_name: Text) -> Coverage {
+  @ranges.get((scene, take_name)) else everything
+}
 
 fn Entry.is_named_by(self, command: Edit, prop: Str) -> Bool {
   @scene == command.scene
@@ -19,10 +38,11 @@ fn Entry.is_named_by(self, command: Edit, prop: Str) -> Bool {
 }
 
 fn Model.accepts(self, command: Edit) -> Bool {
-  command.holds.all(((prop, hold)) => {
-    had = @entries.first_where(entry => entry.is_named_by(command, prop))
-    if command.verb is :log { had is none or had?.hold == hold } else { had is not none }
-  })
+  @range(command.scene, command.take_name).covers(command.line)
+    and command.holds.all(((prop, hold)) => {
+      had = @entries.first_where(entry => entry.is_named_by(command, prop))
+      if command.verb is :log { had is none or had?.hold == hold } else { had is not none }
+    })
 }
 
 // Returns the lines that confirm the command, or none if it's refused.
@@ -46,6 +66,17 @@ pub fn Model.write(edit self, command: Edit) -> List<Text>? {
   confirmations
 }
 
+// Returns the line that confirms `shot`, or none if it's refused.
+pub fn Model.shoot(edit self, scene: Text, take_name: Text, range: Coverage) -> List<Text>? {
+  logged = @entries.filter(entry => entry.scene == scene and entry.take_name == take_name)
+  if logged.is_empty() and not @ranges.has((scene, take_name)) { return none }
+  if logged.any(entry => not range.covers(entry.line)) { return none }
+
+  @ranges[(scene, take_name)] = range
+  @ranges.retain((_, kept) => kept != everything)
+  ["shot scene {scene}, take {take_name}: {range.text()}"]
+}
+
 // Returns the rows of `show`, with one space between cells, or none if there's nothing to show.
 pub fn Model.show(self, scene: Str, only_take: Str?) -> List<Text>? {
   found = @entries
@@ -56,6 +87,11 @@ pub fn Model.show(self, scene: Str, only_take: Str?) -> List<Text>? {
   var rows: List<Text> = ["take line prop hold"]
   for entry in found {
     rows.push("{entry.take_name} {entry.line} {entry.prop} {entry.hold}")
+  }
+
+  for entry in found {
+    range = @ranges.get((entry.scene, entry.take_name)) else continue
+    rows.push_unique("shot scene {scene}, take {entry.take_name}: {range.text()}")
   }
 
   rows
@@ -75,7 +111,24 @@ fn is_left_out(in_scene: [Entry], a: Str, b: Str, prop: Str, line: Int) -> Bool 
   not so_far.is_empty() and so_far.all(entry => entry.prop != prop)
 }
 
-fn verdict(in_scene: [Entry], a: Str, b: Str, line: Int) -> Text {
+fn Model.lacking(self, scene: Str, a: Str, b: Str, line: Int) -> List<Text> {
+  var found = List<Text>()
+  for take_name in [a, b] {
+    if not @range(scene, take_name).covers(line) { found.push_unique("take {take_name}") }
+  }
+
+  found
+}
+
+fn Model.in_scene(self, scene: Str) -> List<Entry> {
+  @entries.filter(entry => entry.scene == scene)
+}
+
+fn Model.verdict(self, scene: Str, a: Str, b: Str, line: Int) -> Text {
+  lacking = @lacking(scene, a, b, line)
+  if not lacking.is_empty() { return "unshot {lacking.join(", ")}" }
+
+  in_scene = @in_scene(scene)
   var differences = List<Text>()
   for prop in tracked(in_scene) {
     if is_left_out(in_scene, a, b, prop, line) { continue }
@@ -86,7 +139,8 @@ fn verdict(in_scene: [Entry], a: Str, b: Str, line: Int) -> Text {
   if differences.is_empty() { "match" } else { "differ {differences.join(", ")}" }
 }
 
-fn notes(in_scene: [Entry], a: Str, b: Str, last_line: Int) -> List<Text> {
+fn Model.notes(self, scene: Str, a: Str, b: Str, last_line: Int) -> List<Text> {
+  in_scene = @in_scene(scene)
   var found = List<Text>()
   for prop in tracked(in_scene) {
     var left_out_on = List<Int>()
@@ -94,6 +148,7 @@ fn notes(in_scene: [Entry], a: Str, b: Str, last_line: Int) -> List<Text> {
       if is_left_out(in_scene, a, b, prop, line) { left_out_on.push(line) }
     }
 
+    if left_out_on.all(line => not @lacking(scene, a, b, line).is_empty()) { continue }
     latest = left_out_on.last() else continue
     until = if latest == last_line { "" } else { " before line {latest + 1}" }
     found.push("note: {prop} is not logged in either take{until}")
@@ -106,16 +161,17 @@ fn notes(in_scene: [Entry], a: Str, b: Str, last_line: Int) -> List<Text> {
 pub fn Model.compare(self, scene: Str, a: Str, b: Str) -> List<Text>? {
   if @show(scene, a) is none or @show(scene, b) is none { return none }
 
-  in_scene = @entries.filter(entry => entry.scene == scene)
-  last_line = try in_scene.map(entry => entry.line).max()
-  var rows = List<Text>(), first = 1, said = verdict(in_scene, a, b, 1)
+  // Nothing changes after this line.
+  bounds = @ranges.map((_, range) => range.last else range.first)
+  last_line = 1 + try (@entries.map(entry => entry.line) + bounds).max()
+  var rows = List<Text>(), first = 1, said = @verdict(scene, a, b, 1)
   for line in 2..=last_line {
-    now = verdict(in_scene, a, b, line)
+    now = @verdict(scene, a, b, line)
     if now == said { continue }
     rows.push(if first == line - 1 { "{first} {said}" } else { "{first}-{line - 1} {said}" })
     (first, said) = (line, now)
   }
 
   rows.push("{first}-end {said}")
-  rows + notes(in_scene, a, b, last_line)
+  rows + @notes(scene, a, b, last_line)
 }
