@@ -33,3 +33,18 @@ pub fn Range.overlap(self, other: Range) -> Range? {
   (first, last) = (max(@first, other.first), min(@last, other.last))
   if first <= last { Range { first, last } } else { none }
 }
+
+// Returns the runs of lines that are left once the others are removed, in order and each as long as
+// it can be.
+pub fn Range.without(self, others: [Range]) -> List<Range> {
+  var left = List<Range>(), first = @first
+  for removed in others.sorted_by(other => other.first) {
+    if removed.first > @last { break }
+    if removed.first > first { left.push(Range { first, last: removed.first - 1 }) }
+    if removed.last >= @last { return left }
+    first = max(first, removed.last + 1)
+  }
+
+  left.push(Range { first, last: @last })
+  left
+}

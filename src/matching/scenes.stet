@@ -297,6 +297,13 @@ pub fn Scene.tracked_props(self) -> List<Name> {
   Set.of(logged).keys().sorted()
 }
 
+// Returns the props that have an entry in the take.
+pub fn Scene.props_in(self, take_name: Name) -> Set<Name> {
+  Set.of(@tracks.filter_map((key, track) => {
+    if key.0 == take_name and not track.entries.is_empty() { key.1 } else { none }
+  }))
+}
+
 pub fn Scene.has_take(self, take_name: Name) -> Bool {
   claim result == any slot: Slot { slot.take_name == take_name and @logged_at(slot) is not none }
 

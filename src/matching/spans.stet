@@ -184,6 +184,13 @@ fn start_line(scene: Scene, takes: Takes, props: [Name]) -> Line? {
   props.filter_map(prop => first_line(scene, takes, prop)).min()
 }
 
+// Returns the lines that both takes cover, from the first entry in either. No other line can match,
+// or have a prop left out.
+internal fn checked_lines(scene: Scene, takes: Takes, props: [Name]) -> Range? {
+  covered = try scene.range_of(takes.a).overlap(scene.range_of(takes.b))
+  covered.overlap(Range { first: try start_line(scene, takes, props), last: end_of_scene })
+}
+
 // The note covers just the lines on which neither take has logged its prop yet.
 spec fn is_accurate(note: Note, scene: Scene, takes: Takes) -> Bool {
   every line: Line {
@@ -214,9 +221,7 @@ fn notes_for(scene: Scene, takes: Takes, props: [Name]) -> List<Note> {
   claim if has_every_prop(props, scene) { are_notes_for(result, scene, takes, props) }
   claim if are_in_order(props) { are_in_order(result.map(note => note.prop)) }
 
-  start = start_line(scene, takes, props) else return []
-  covered = scene.range_of(takes.a).overlap(scene.range_of(takes.b)) else return []
-  checked = covered.overlap(Range { first: start, last: end_of_scene }) else return []
+  checked = checked_lines(scene, takes, props) else return []
   props
     .map(prop => Note { prop, first_line: first_line(scene, takes, prop) })
     .filter(note => not (note.first_line is some(line) and line <= checked.first))
