@@ -9,6 +9,16 @@ import ./spans { Takes }
 // The spans on which one take can be cut to another, in order.
 internal data Link { takes: Takes, spans: List<Range> }
 
+// Returns the latest line that matches, up to and including this one.
+internal fn Link.last_match_by(self, line: Line) -> Line? {
+  min(try @spans.last_where(span => span.first <= line)?.last, line)
+}
+
+// Returns the span that has the line, or else the next one.
+internal fn Link.first_span_from(self, line: Line) -> Range? {
+  @spans.first_where(span => span.last >= line)
+}
+
 // Returns the runs of these lines on which the takes have the prop in different places, or only one
 // of them has logged it.
 fn mismatches(scene: Scene, takes: Takes, prop: Name, lines: Range) -> List<Range> {
