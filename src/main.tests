@@ -407,6 +407,65 @@ test "a shot that's mistyped or refused changes nothing" with scenarios {
   })
 }
 
+test "a route crosses from a take that broke off to its pickup, and writes nothing" with scenarios {
+  with_tool(() => {
+    log_a_pickup()
+    before = ["0", "1"].map(suffix => read_file_bytes("shoot/scene-12.{suffix}"))
+    expect cuts("route 12 1 2 3 20") == """
+      2-6    take 1 to take 2
+      15-20  take 2 to take 3
+      note: letter is not checked from take 1 to take 2
+
+      """
+    expect cuts("route 12 3 15 2 15") == "15  take 3 to take 2\n"
+    expect cuts("route 12 2 1 3 9223372036854775807") == "15-end  take 2 to take 3\n"
+    expect cuts("route 12 1 2 1 6") == "no cut is needed\n"
+    expect ["0", "1"].map(suffix => read_file_bytes("shoot/scene-12.{suffix}")) == before
+  })
+}
+
+test "a route's notes go by row and then by name, for the row's own lines" with scenarios {
+  with_tool(() => {
+    log_a_pickup()
+    _ = cuts("log 12 4 1 mug=left bag=left")
+    for place in ["1 4", "2 4", "3 15"] { _ = cuts("log 12 {place} hat=left") }
+    expect cuts("route 12 1 3 3 15") == """
+      3-6  take 1 to take 2
+      15   take 2 to take 3
+      note: bag is not checked from take 1 to take 2
+      note: hat is not checked from take 1 to take 2
+      note: letter is not checked from take 1 to take 2
+      note: mug is not checked from take 1 to take 2
+      note: bag is not checked from take 2 to take 3
+      note: mug is not checked from take 2 to take 3
+
+      """
+    expect not cuts("route 12 1 4 3 15").contains("hat")
+  })
+}
+
+test "route says why it has no answer" with scenarios {
+  with_tool(() => {
+    log_a_pickup()
+    expect_failure("route 12 4 9 4 8", 2, "line 8 is before line 9. Give the earlier line first")
+    expect run_command("shoot route 12 1 2 3 end").exit_code == 2
+    expect_failure("route 13 1 2 3 20", 1, "nothing is logged for scene 13")
+    for rest in ["4 2 3 20", "1 7 4 20", "4 2 4 20"] {
+      expect_failure("route 12 {rest}", 1, "nothing is logged for scene 12, take 4")
+    }
+
+    for rest in ["1 7 3 20", "2 1 1 7", "1 2 1 7"] {
+      expect_failure("route 12 {rest}", 1, "in take 1, line 7 is outside the take's range, 1-6")
+    }
+
+    expect_failure(
+      "route 12 1 2 3 14",
+      1,
+      "there's no route from take 1, line 2 to take 3, line 14",
+    )
+  })
+}
+
 // Each kind of write, to follow `log_two_takes`.
 table Write | arguments: Str {
   log       | "shoot log 12 1 5 cup=right key=on:bar"
@@ -512,7 +571,8 @@ data Step {
   line: FewLines,
   operands: Operands,
   shot: (FewLines, FewLines?)?,  // a range to give the take next
-  other_take: FewTakes,          // to compare with afterward
+  other_take: FewTakes,          // to compare with afterward, and find a route to
+  route_length: FewLines,
   loses_power: Bool,
 }
 
@@ -537,7 +597,7 @@ fn check_shot(edit record: Model, scene: Text, take_name: Text, range: Coverage)
   expect_rows("shot", operands, record.shoot(scene, take_name, range))
 }
 
-// Takes the step in the tool and in the model, and then compares two takes in both.
+// Takes the step in the tool and in the model, and then compares two takes and routes between them.
 fn check_step(edit record: Model, step: Step) {
   (scene, take_name, other) = (step.scene.text, step.in_take.text, step.other_take.text)
   var holds = Map
@@ -558,6 +618,13 @@ fn check_step(edit record: Model, step: Step) {
 
   if step.loses_power { power_loss() }
   expect_rows("compare", [scene, take_name, other], record.compare(scene, take_name, other))
+
+  (first, last) = (step.line.number, step.line.number + step.route_length.number - 1)
+  expect_rows(
+    "route",
+    [scene, take_name, "{first}", other, "{last}"],
+    record.route(scene, take_name, first, other, last),
+  )
 }
 
 fn check_entries(record: Model) {
@@ -590,6 +657,7 @@ fn draw_step(edit rng: random.Rng, props: Int, holds: Int) -> Step {
     }),
     shot: none,
     other_take: FewTakes.all[rng.below(4)],
+    route_length: FewLines.all[rng.below(4)],
     loses_power: rng.below(4) == 0,
   }
 }
@@ -648,7 +716,13 @@ test "damage to a confirmed record stops each command, and isn't written over" w
     expect damaged != sound
     write_file("shoot/scene-12.0", damaged)
 
-    for command in ["show 12", "compare 12 1 2", "log 12 1 2 cup=left"] {
+    for command in [
+      "show 12",
+      "compare 12 1 2",
+      "route 12 1 1 2 5",
+      "log 12 1 2 cup=left",
+      "shot 12 1 1 6",
+    ] {
       outcome = run_command("shoot {command}")
       expect outcome.exit_code == 3 and outcome.stdout == ""
     }
@@ -788,6 +862,7 @@ test "each command takes a scene's name of up to 246 bytes, and calls a longer o
       ("shot", "1 1 6"),
       ("show", ""),
       ("compare", "1 1"),
+      ("route", "1 1 1 2"),
       ("retract", "1 1 cup"),
     ] {
       command = "{verb} '{scene}' {rest}"

@@ -175,3 +175,67 @@ pub fn Model.compare(self, scene: Str, a: Str, b: Str) -> List<Text>? {
   rows.push("{first}-end {said}")
   rows + @notes(scene, a, b, last_line)
 }
+
+data Row { from: Text, to: Text, first: Int, last: Int }
+
+// Returns every route with exactly this many cuts, trying each take and each line for each cut.
+fn Model.routes(
+  self,
+  scene: Str,
+  whole: Row,
+  from: Text,
+  line: Int,
+  count: Int,
+) -> List<List<Row>> {
+  if count == 0 {
+    return if from == whole.to { [[]] } else { [] }
+  }
+
+  var found = List<List<Row>>()
+  for to in Set.of(@in_scene(scene).map(entry => entry.take_name)) {
+    if to == from { continue }
+    for cut_at in line..=whole.last {
+      if @verdict(scene, from, to, cut_at) != "match" { continue }
+
+      // A later line of the same span would give the same row, and leave no more routes.
+      if cut_at > line and @verdict(scene, from, to, cut_at - 1) == "match" { continue }
+      var first = cut_at, last = cut_at
+      while first > whole.first and @verdict(scene, from, to, first - 1) == "match" { first -= 1 }
+      while last < whole.last and @verdict(scene, from, to, last + 1) == "match" { last += 1 }
+      for rest in @routes(scene, whole, to, cut_at, count - 1) {
+        found.push([Row { from, to, first, last }] + rest)
+      }
+    }
+  }
+
+  found
+}
+
+// Returns the rows and notes of `route`, as `show` does, or none if it has no answer.
+pub fn Model.route(self, scene: Str, a: Text, first: Int, b: Text, last: Int) -> List<Text>? {
+  if @show(scene, a) is none or @show(scene, b) is none { return none }
+  if not @range(scene, a).covers(first) or not @range(scene, b).covers(last) { return none }
+  if a == b { return ["no cut is needed"] }
+
+  in_scene = @in_scene(scene)
+  for count in 1..Set.of(in_scene.map(entry => entry.take_name)).size {
+    found = @routes(scene, Row { from: a, to: b, first, last }, a, first, count)
+    best = found.min_by(rows => rows.map(row => (row.first, row.to.size, row.to))) else continue
+    var rows = List<Text>(), notes = List<Text>()
+    for row in best {
+      direction = "take {row.from} to take {row.to}"
+      rows.push("{Coverage { first: row.first, last: row.last }.text()} {direction}")
+      for prop in tracked(in_scene) {
+        for line in row.first..=row.last {
+          if is_left_out(in_scene, row.from, row.to, prop, line) {
+            notes.push_unique("note: {prop} is not checked from {direction}")
+          }
+        }
+      }
+    }
+
+    return rows + notes
+  }
+
+  none
+}

@@ -6,6 +6,8 @@ import error
 import io
 import system
 import matching/holds { Hold, Line, Name }
+import matching/ranges { Range }
+import matching/routes
 import matching/scenes { Action, Change, Refusal, Scene, Shot, Slot }
 import matching/spans { Takes }
 import server/wal
@@ -33,10 +35,14 @@ pub type Command =
   | show(scene: Text, take_name: Text?)
   // list the spans where two takes match, and the props that differ elsewhere
   | compare(scene: Text, take_a: Text, take_b: Text)
+  // list the fewest cuts from one take and line to another
+  | route(scene: Text, take_a: Text, line_a: Line, take_b: Text, line_b: Line)
 
 pub type Operands = List<Text> where it.size > 0
 
 data NothingLogged { subject: Text }
+
+type CantRoute = outside_range(Name, Line, Range) | no_route(Takes, Range)
 
 spec fn is_at(slot: Slot, typed_take: Str, line: Line) -> Bool {
   Name.read(typed_take) == slot.take_name and slot.line == line
@@ -67,7 +73,7 @@ spec fn asks_for(command: Command, scene_name: Name, changes: [Change]) -> Bool 
           and Name.read(prop) == change.slot.prop
       }
     :shot(scene, _, _, _) => Name.read(scene) == scene_name and changes.is_empty()
-    :show(_, _) | :compare(_, _, _) => false
+    :show(_, _) | :compare(_, _, _) | :route(_, _, _, _, _) => false
   }
 }
 
@@ -118,6 +124,18 @@ fn load(folder: Path, scene_name: Name, take_names: [Name]) -> Scene {
   }
 
   scene
+}
+
+fn check_covered(scene: Scene, take_name: Name, line: Line) {
+  range = scene.range_of(take_name)
+  if not range.has(line) { fail CantRoute.outside_range(take_name, line, range) }
+}
+
+fn route(scene: Scene, takes: Takes, lines: Range) -> Text {
+  check_covered(scene, takes.a, lines.first)
+  check_covered(scene, takes.b, lines.last)
+  cuts = routes.find(scene, takes, lines) else fail CantRoute.no_route(takes, lines)
+  reports.route(routes.with_notes(scene, cuts))
 }
 
 // Returns what to print.
@@ -218,6 +236,11 @@ fn execute(folder: Path, command: Command) -> Text {
       loaded = load(folder, operands.name("scene", scene), [takes.a, takes.b])
       reports.comparison(spans.compare(loaded, takes))
     }
+    :route(scene, a, first, b, last) => {
+      takes = Takes { a: operands.name("take", a), b: operands.name("take", b) }
+      lines = operands.range(first, last)
+      route(load(folder, operands.name("scene", scene), [takes.a, takes.b]), takes, lines)
+    }
   }
 }
 
@@ -244,6 +267,10 @@ pub fn run(folder: Path, command: Command) -> u8 {
     return match failure {
       Refusal(reason) => report(1, "nothing was saved. In {reports.refusal(reason)}")
       NothingLogged(missing) => report(1, "nothing is logged for {missing.subject}")
+      CantRoute(:outside_range(take_name, line, range)) => {
+        report(1, "in {reports.outside_range(take_name, line, range)}")
+      }
+      CantRoute(:no_route(takes, lines)) => report(1, reports.no_route(takes, lines))
       BadOperand(bad) => report(2, bad.message)
       journal.SceneNameTooLong(_) => {
         report(

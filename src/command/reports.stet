@@ -2,8 +2,9 @@
 import unicode
 import matching/holds { Hold, Line, Name, end_of_scene, take_order }
 import matching/ranges { Range, whole_scene }
+import matching/routes { Cut, NotedCut }
 import matching/scenes { Action, Change, Refusal, Scene, Shot, Slot }
-import matching/spans { Comparison, Note, Positions, Span }
+import matching/spans { Comparison, Note, Positions, Span, Takes }
 import ./wording {
   are_entries_of, are_shots_of, confirmation_wording, difference_wording, is_entry_row, is_listed,
   is_row_for, lines_wording, note_wording, shot_wording, take_wording,
@@ -28,7 +29,7 @@ internal fn shot_confirmation(scene_name: Name, shot: Shot) -> Text {
   "shot scene {scene_name}, take {shot.take_name}: {line_range(shot.range)}\n"
 }
 
-fn outside_range(take_name: Name, line: Line, range: Range) -> Text {
+internal fn outside_range(take_name: Name, line: Line, range: Range) -> Text {
   "take {take_name}, line {line} is outside the take's range, {line_range(range)}"
 }
 
@@ -170,4 +171,24 @@ internal fn comparison(found: Comparison) -> Text {
   }
 
   unicode.format_table(found.spans.map(row), []) + found.notes.map(note_line).join("")
+}
+
+fn direction(takes: Takes) -> Text { "take {takes.a} to take {takes.b}" }
+
+fn cut_row(cut: Cut) -> List<Text> { [line_range(cut.lines), direction(cut.takes)] }
+
+fn cut_notes(noted: NotedCut) -> Text {
+  noted.left_out
+    .map(prop => "note: {prop} is not checked from {direction(noted.cut.takes)}\n")
+    .join("")
+}
+
+// Gives each cut a row, and then its notes.
+internal fn route(found: [NotedCut]) -> Text {
+  if found.is_empty() { return "no cut is needed\n" }
+  unicode.format_table(found.map(noted => cut_row(noted.cut)), []) + found.map(cut_notes).join("")
+}
+
+internal fn no_route(takes: Takes, lines: Range) -> Text {
+  "there's no route from take {takes.a}, line {lines.first} to take {takes.b}, line {lines.last}"
 }

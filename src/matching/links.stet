@@ -51,7 +51,7 @@ internal fn among(scene: Scene, lines: Range) -> List<Link> {
       if a == b { continue }
 
       takes = Takes { a, b }
-      matching = matching_spans(scene, takes, props_in_a.union(props_in_b).keys(), lines)
+      matching = matching_spans(scene, takes, (copy props_in_a).union(props_in_b).keys(), lines)
       if not matching.is_empty() { found.push(Link { takes, spans: matching }) }
     }
   }

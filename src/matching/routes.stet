@@ -11,6 +11,9 @@ import ./spans { Takes }
 // A cut from `takes.a` to `takes.b`, which can be made on any of the lines.
 pub data Cut { takes: Takes, lines: Range }
 
+// A cut, and the tracked props that are left out on any of its lines.
+pub data NotedCut { cut: Cut, left_out: List<Name> }
+
 // For some number of cuts, the latest line of each take from which they're enough to finish.
 type Deadlines = Map<Name, Line>
 
@@ -64,4 +67,13 @@ pub fn find(scene: Scene, takes: Takes, lines: Range) -> List<Cut>? {
   }
 
   cuts_from(all_links, stages, takes.a, lines.first)
+}
+
+// A prop is left out until it comes in, so a cut's first line decides.
+pub fn with_notes(scene: Scene, cuts: [Cut]) -> List<NotedCut> {
+  props = scene.tracked_props()
+  cuts.map(cut => {
+    notes = spans.notes_at(scene, cut.takes, props, cut.lines.first)
+    NotedCut { cut, left_out: notes.map(note => note.prop) }
+  })
 }

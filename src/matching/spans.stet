@@ -215,16 +215,20 @@ spec fn are_notes_for(notes: [Note], scene: Scene, takes: Takes, props: [Name]) 
     }
 }
 
-// A prop is left out from the first entry of any prop until its own, so it has a note unless it
-// has come in by the first such line that both takes cover.
+// Returns a note for each prop that hasn't come in by the line.
+internal fn notes_at(scene: Scene, takes: Takes, props: [Name], line: Line) -> List<Note> {
+  props
+    .map(prop => Note { prop, first_line: first_line(scene, takes, prop) })
+    .filter(note => not (note.first_line is some(first) and first <= line))
+}
+
+// A prop is left out until it comes in, so the first line that's checked decides.
 fn notes_for(scene: Scene, takes: Takes, props: [Name]) -> List<Note> {
   claim if has_every_prop(props, scene) { are_notes_for(result, scene, takes, props) }
   claim if are_in_order(props) { are_in_order(result.map(note => note.prop)) }
 
   checked = checked_lines(scene, takes, props) else return []
-  props
-    .map(prop => Note { prop, first_line: first_line(scene, takes, prop) })
-    .filter(note => not (note.first_line is some(line) and line <= checked.first))
+  notes_at(scene, takes, props, checked.first)
 }
 
 // The spans follow each other from line 1 to `last`, with no gap and no overlap.
