@@ -238,6 +238,12 @@ fn Scene.earliest_outside(self, shot: Shot) -> Line? {
     }
   }
 
+  prove every key, track in @tracks {
+    if track.first_outside(shot.range) is some(line) {
+      @logged_at(Slot { take_name: key.0, line, prop: key.1 }) is not none
+    }
+  }
+
   @tracks
     .filter_map((key, track) => {
       if key.0 == shot.take_name { track.first_outside(shot.range) } else { none }
