@@ -305,6 +305,10 @@ pub fn Scene.tracked_props(self) -> List<Name> {
 
 // Returns the props that have an entry in the take.
 pub fn Scene.props_in(self, take_name: Name) -> Set<Name> {
+  claim every slot: Slot {
+    if slot.take_name == take_name and @hold_at(slot) is not none { result.has(slot.prop) }
+  }
+
   Set.of(@tracks.filter_map((key, track) => {
     if key.0 == take_name and not track.entries.is_empty() { key.1 } else { none }
   }))

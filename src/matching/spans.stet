@@ -32,23 +32,23 @@ fn positions(scene: Scene, takes: Takes, prop: Name, line: Line) -> Positions {
 }
 
 // The claims' own wording of a match: both takes have the prop in the same, known place.
-spec fn agrees(scene: Scene, takes: Takes, prop: Name, line: Line) -> Bool {
+internal spec fn agrees(scene: Scene, takes: Takes, prop: Name, line: Line) -> Bool {
   scene.hold_at(Slot { take_name: takes.a, line, prop }) is some(hold)
     and scene.hold_at(Slot { take_name: takes.b, line, prop }) == hold
 }
 
 // One of the takes has logged the prop, on this line or an earlier one.
-spec fn has_come_in(scene: Scene, takes: Takes, prop: Name, line: Line) -> Bool {
+internal spec fn has_come_in(scene: Scene, takes: Takes, prop: Name, line: Line) -> Bool {
   scene.hold_at(Slot { take_name: takes.a, line, prop }) is not none
     or scene.hold_at(Slot { take_name: takes.b, line, prop }) is not none
 }
 
-spec fn has_begun(scene: Scene, takes: Takes, line: Line) -> Bool {
+internal spec fn has_begun(scene: Scene, takes: Takes, line: Line) -> Bool {
   any prop: Name { has_come_in(scene, takes, prop, line) }
 }
 
 // The line isn't checked for this prop. Nothing is left out before the first entry in either take.
-spec fn is_left_out(scene: Scene, takes: Takes, prop: Name, line: Line) -> Bool {
+pub spec fn is_left_out(scene: Scene, takes: Takes, prop: Name, line: Line) -> Bool {
   has_begun(scene, takes, line) and not has_come_in(scene, takes, prop, line)
 }
 
@@ -64,17 +64,30 @@ spec fn is_safe_cut(scene: Scene, takes: Takes, line: Line) -> Bool {
 }
 
 // The line is in both takes' ranges.
-spec fn is_covered(scene: Scene, takes: Takes, line: Line) -> Bool {
+internal spec fn is_covered(scene: Scene, takes: Takes, line: Line) -> Bool {
   scene.range_of(takes.a).has(line) and scene.range_of(takes.b).has(line)
 }
 
-spec fn is_match(scene: Scene, takes: Takes, line: Line) -> Bool {
+pub spec fn is_match(scene: Scene, takes: Takes, line: Line) -> Bool {
   is_covered(scene, takes, line) and is_safe_cut(scene, takes, line)
+}
+
+internal proof fn matching_takes_are_known(scene: Scene, takes: Takes, line: Line) {
+  claim if is_match(scene, takes, line) { scene.has_take(takes.a) and scene.has_take(takes.b) }
 }
 
 spec fn has_every_prop(props: [Name], scene: Scene) -> Bool {
   every slot: Slot {
     if scene.hold_at(slot) is not none { props.has(slot.prop) }
+  }
+}
+
+// These include each prop that either take has logged.
+internal spec fn has_props_of(props: [Name], scene: Scene, takes: Takes) -> Bool {
+  every prop: Name {
+    every line: Line {
+      if has_come_in(scene, takes, prop, line) { props.has(prop) }
+    }
   }
 }
 
@@ -126,11 +139,34 @@ fn takes_lacking(scene: Scene, takes: Takes, line: Line) -> List<Name> {
   lacking
 }
 
+spec fn names_prop(verdict: Verdict, prop: Name) -> Bool {
+  verdict is :differing(named) and named.any(each => each.prop == prop)
+}
+
 fn verdict_at(scene: Scene, takes: Takes, props: [Name], line: Line) -> Verdict {
+  claim if has_every_prop(props, scene) and is_match(scene, takes, line) { result is :matching }
+  claim if has_every_prop(props, scene) and props.size > 0 and result is :matching {
+    is_match(scene, takes, line)
+  }
+
+  claim if has_every_prop(props, scene) and is_covered(scene, takes, line) {
+    every prop: Name {
+      names_prop(result, prop) == (props.has(prop) and differs(scene, takes, prop, line))
+    }
+  }
+
   lacking = takes_lacking(scene, takes, line)
   if not lacking.is_empty() { return :unshot(lacking) }
 
   differences = differences_at(scene, takes, props, line)
+  prove if has_every_prop(props, scene) and differences.first() is some(each) {
+    differs(scene, takes, each.prop, line)
+  }
+
+  prove if has_every_prop(props, scene) and props.first() is some(prop) and differences.is_empty() {
+    not differs(scene, takes, prop, line)
+  }
+
   if differences.is_empty() { :matching } else { :differing(differences) }
 }
 
@@ -175,7 +211,7 @@ fn first_line(scene: Scene, takes: Takes, prop: Name) -> Line? {
 
 // Returns the line of the first entry of any prop in either take.
 fn start_line(scene: Scene, takes: Takes, props: [Name]) -> Line? {
-  claim if has_every_prop(props, scene) {
+  claim if has_props_of(props, scene, takes) {
     every line: Line {
       has_begun(scene, takes, line) == (result is some(start) and start <= line)
     }
@@ -187,6 +223,13 @@ fn start_line(scene: Scene, takes: Takes, props: [Name]) -> Line? {
 // Returns the lines that both takes cover, from the first entry in either. No other line can match,
 // or have a prop left out.
 internal fn checked_lines(scene: Scene, takes: Takes, props: [Name]) -> Range? {
+  claim if has_props_of(props, scene, takes) {
+    every line: Line {
+      (result is some(checked) and checked.has(line))
+        == (is_covered(scene, takes, line) and has_begun(scene, takes, line))
+    }
+  }
+
   covered = try scene.range_of(takes.a).overlap(scene.range_of(takes.b))
   covered.overlap(Range { first: try start_line(scene, takes, props), last: end_of_scene })
 }
@@ -262,15 +305,6 @@ spec fn names_props_in_order(verdict: Verdict) -> Bool {
   }
 }
 
-proof fn safe_cut_has_no_differences(scene: Scene, takes: Takes, props: [Name], line: Line) {
-  require has_every_prop(props, scene)
-  claim if is_safe_cut(scene, takes, line) { differences_at(scene, takes, props, line).is_empty() }
-
-  if differences_at(scene, takes, props, line).first() is some(each) {
-    prove differs(scene, takes, each.prop, line)
-  }
-}
-
 // Divides the whole scene into spans, each as long as its verdict stays the same. It steps from
 // entry to entry, so high line numbers cost nothing.
 pub fn compare(scene: Scene, takes: Takes) -> Comparison {
@@ -308,6 +342,15 @@ pub fn compare(scene: Scene, takes: Takes) -> Comparison {
     }
   }
 
+  // The matching spans have just the lines that a route may cut on.
+  claim every span in result.spans {
+    every line: Line {
+      if span.verdict is :matching and span.lines.has(line) and scene.has_take(takes.a) {
+        is_match(scene, takes, line)
+      }
+    }
+  }
+
   // No safe cut is hidden from the editor, and no matching span runs into another.
   claim every span in result.spans {
     every line: Line {
@@ -325,7 +368,7 @@ pub fn compare(scene: Scene, takes: Takes) -> Comparison {
     every line: Line {
       every prop: Name {
         if span.lines.has(line) and is_covered(scene, takes, line) {
-          (span.verdict is :differing(named) and named.any(each => each.prop == prop))
+          names_prop(span.verdict, prop)
             == (scene.tracked_props().has(prop) and differs(scene, takes, prop, line))
         }
       }
@@ -338,11 +381,7 @@ pub fn compare(scene: Scene, takes: Takes) -> Comparison {
 
   props = scene.tracked_props()
   prove has_every_prop(props, scene)
-  prove every each: Line {
-    if is_safe_cut(scene, takes, each) { differences_at(scene, takes, props, each).is_empty() }
-  } by {
-    safe_cut_has_no_differences(scene, takes, props, each)
-  }
+  prove if scene.has_take(takes.a) { props.size > 0 }
 
   var spans = List<Span>(), line: Line = 1
   loop {
