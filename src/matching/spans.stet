@@ -76,6 +76,11 @@ internal proof fn matching_takes_are_known(scene: Scene, takes: Takes, line: Lin
   claim if is_match(scene, takes, line) { scene.has_take(takes.a) and scene.has_take(takes.b) }
 }
 
+internal proof fn matches_chain(scene: Scene, one: Takes, next: Takes, line: Line) {
+  require one.b == next.a and is_match(scene, one, line) and is_match(scene, next, line)
+  claim is_match(scene, Takes { a: one.a, b: next.b }, line)
+}
+
 spec fn has_every_prop(props: [Name], scene: Scene) -> Bool {
   every slot: Slot {
     if scene.hold_at(slot) is not none { props.has(slot.prop) }
