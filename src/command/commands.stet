@@ -132,6 +132,14 @@ fn check_covered(scene: Scene, take_name: Name, line: Line) {
 }
 
 fn route(scene: Scene, takes: Takes, lines: Range) -> Text {
+  claim if scene.range_of(takes.a).has(lines.first)
+      and scene.range_of(takes.b).has(lines.last)
+      and routes.find(scene, takes, lines) is some(cuts) {
+    succeeds and result == reports.route(routes.with_notes(scene, cuts))
+  } else {
+    fails
+  }
+
   check_covered(scene, takes.a, lines.first)
   check_covered(scene, takes.b, lines.last)
   cuts = routes.find(scene, takes, lines) else fail CantRoute.no_route(takes, lines)
@@ -179,6 +187,24 @@ fn execute(folder: Path, command: Command) -> Text {
             and loaded.has_take(takes.a)
             and loaded.has_take(takes.b)
             and result == reports.comparison(found)
+        }
+    }
+  }
+
+  // A route is between the takes and lines that were typed, in the scene that was typed.
+  claim if succeeds and command is :route(scene, a, first, b, last) {
+    any journal.load(from, scene_name) returned loaded {
+      from == folder
+        and Name.read(scene) == scene_name
+        and any route(searched, takes, lines) returned printed {
+          identical(searched, loaded)
+            and Name.read(a) == takes.a
+            and Name.read(b) == takes.b
+            and loaded.has_take(takes.a)
+            and loaded.has_take(takes.b)
+            and lines.first == first
+            and lines.last == last
+            and result == printed
         }
     }
   }

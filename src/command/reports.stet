@@ -6,8 +6,9 @@ import matching/routes { Cut, NotedCut }
 import matching/scenes { Action, Change, Refusal, Scene, Shot, Slot }
 import matching/spans { Comparison, Note, Positions, Span, Takes }
 import ./wording {
-  are_entries_of, are_shots_of, confirmation_wording, difference_wording, is_entry_row, is_listed,
-  is_row_for, lines_wording, note_wording, shot_wording, take_wording,
+  are_entries_of, are_shots_of, confirmation_wording, cut_note_wording, cut_notes_wording,
+  difference_wording, direction_wording, is_cut_row, is_entry_row, is_listed, is_row_for,
+  lines_wording, note_wording, shot_wording, take_wording,
 }
 
 fn place(slot: Slot) -> Text { "take {slot.take_name}, line {slot.line}: {slot.prop}" }
@@ -173,18 +174,42 @@ internal fn comparison(found: Comparison) -> Text {
   unicode.format_table(found.spans.map(row), []) + found.notes.map(note_line).join("")
 }
 
-fn direction(takes: Takes) -> Text { "take {takes.a} to take {takes.b}" }
+fn direction(takes: Takes) -> Text {
+  claim result == direction_wording(takes)
 
-fn cut_row(cut: Cut) -> List<Text> { [line_range(cut.lines), direction(cut.takes)] }
-
-fn cut_notes(noted: NotedCut) -> Text {
-  noted.left_out
-    .map(prop => "note: {prop} is not checked from {direction(noted.cut.takes)}\n")
-    .join("")
+  "take {takes.a} to take {takes.b}"
 }
 
-// Gives each cut a row, and then its notes.
+fn cut_row(cut: Cut) -> List<Text> {
+  claim is_cut_row(result, cut)
+
+  [line_range(cut.lines), direction(cut.takes)]
+}
+
+fn cut_note(prop: Name, takes: Takes) -> Text {
+  claim result == cut_note_wording(prop, takes)
+
+  "note: {prop} is not checked from {direction(takes)}\n"
+}
+
+fn cut_notes(noted: NotedCut) -> Text {
+  claim result == cut_notes_wording(noted)
+
+  noted.left_out.map(prop => cut_note(prop, noted.cut.takes)).join("")
+}
+
+// Gives each cut a row. The notes of all of them follow the table.
 internal fn route(found: [NotedCut]) -> Text {
+  claim if found.is_empty() {
+    result == "no cut is needed\n"
+  } else {
+    any unicode.format_table(rows, _) returned laid_out {
+      result == laid_out + found.map(noted => cut_notes_wording(noted)).join("")
+        and rows.size == found.size
+        and every i, noted in found { is_cut_row(rows[i], noted.cut) }
+    }
+  }
+
   if found.is_empty() { return "no cut is needed\n" }
   unicode.format_table(found.map(noted => cut_row(noted.cut)), []) + found.map(cut_notes).join("")
 }

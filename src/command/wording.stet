@@ -2,8 +2,9 @@
 // code that it judges.
 import matching/holds { Hold, Name, end_of_scene }
 import matching/ranges { whole_scene }
+import matching/routes { Cut, NotedCut }
 import matching/scenes { Change, Scene, Shot, Slot }
-import matching/spans { Note, Positions, Span }
+import matching/spans { Note, Positions, Span, Takes }
 
 internal spec fn hold_wording(hold: Hold?) -> [u8] {
   match hold {
@@ -112,4 +113,22 @@ internal spec fn shot_wording(scene_name: Name, shot: Shot) -> [u8] {
     + ": "
     + lines_wording(shot.range.first, shot.range.last)
     + "\n"
+}
+
+internal spec fn direction_wording(takes: Takes) -> [u8] {
+  take_wording(takes.a) + " to " + take_wording(takes.b)
+}
+
+internal spec fn is_cut_row(cells: [Text], cut: Cut) -> Bool {
+  cells.size == 2
+    and cells[0] == lines_wording(cut.lines.first, cut.lines.last)
+    and cells[1] == direction_wording(cut.takes)
+}
+
+internal spec fn cut_note_wording(prop: Name, takes: Takes) -> [u8] {
+  "note: " + Str(prop) + " is not checked from " + direction_wording(takes) + "\n"
+}
+
+internal spec fn cut_notes_wording(noted: NotedCut) -> [u8] {
+  noted.left_out.map(prop => cut_note_wording(prop, noted.cut.takes)).join("")
 }

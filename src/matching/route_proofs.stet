@@ -61,3 +61,41 @@ proof fn no_shortcut(trip: Trip, cut: Cut, next: Cut, line: Line, cuts: Int) {
       or can_cut(trip, Takes { a: cut.takes.a, b: next.takes.b }, at)
   }
 }
+
+spec fn deadline_of(deadlines: Deadlines, take_name: Name) -> Int {
+  deadlines.get(take_name) else 0
+}
+
+spec fn lines_out_of_reach(all_links: [Link], deadlines: Deadlines) -> Int {
+  claim result >= 0
+
+  all_links.sum(link => holds.end_of_scene - deadline_of(deadlines, link.takes.a))
+}
+
+// Why the search ends.
+proof fn each_stage_reaches_further(all_links: [Link], deadlines: Deadlines, later: Deadlines) {
+  require later != deadlines
+  require every take_name: Name {
+    every line: Line {
+      is_in_time(later, take_name, line)
+        == (is_in_time(deadlines, take_name, line)
+          or has_way_on(all_links, deadlines, take_name, line))
+    }
+  }
+
+  claim lines_out_of_reach(all_links, later) < lines_out_of_reach(all_links, deadlines)
+
+  prove every name, line in deadlines {
+    is_in_time(deadlines, name, line) and is_in_time(later, name, line)
+  }
+
+  prove every name, line in later { is_in_time(later, name, line) }
+  prove every link in all_links {
+    deadline_of(deadlines, link.takes.a) <= deadline_of(later, link.takes.a)
+  }
+
+  prove any name: Name { later.get(name) != deadlines.get(name) }
+  prove any link in all_links {
+    deadline_of(deadlines, link.takes.a) < deadline_of(later, link.takes.a)
+  }
+}

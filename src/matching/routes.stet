@@ -173,6 +173,7 @@ fn cuts_from(
 // none if there's no way.
 pub fn find(scene: Scene, takes: Takes, lines: Range) -> List<Cut>? {
   spec trip = Trip { scene, lines, goal: takes.b }
+  claim terminates
   claim if result is some(cuts) { is_route(trip, takes.a, cuts) }
 
   // If there's a route, one is found, and none has fewer cuts.
@@ -183,6 +184,7 @@ pub fn find(scene: Scene, takes: Takes, lines: Range) -> List<Cut>? {
   all_links = links.among(scene, lines)
   var stages = List<Deadlines>(), deadlines: Deadlines = Map.of_pairs([(takes.b, lines.last)])
   while not is_in_time(deadlines, takes.a, lines.first) {
+    decreases lines_out_of_reach(all_links, deadlines)
     invariant are_deadlines_for(deadlines, trip, stages.size)
     invariant every cuts, earlier in stages { are_deadlines_for(earlier, trip, cuts) }
     invariant every cuts in 0..stages.size { not can_finish(trip, takes.a, lines.first, cuts) }
@@ -206,6 +208,7 @@ pub fn find(scene: Scene, takes: Takes, lines: Range) -> List<Cut>? {
       return none
     }
 
+    proof each_stage_reaches_further(all_links, deadlines, later)
     stages.push(deadlines)
     deadlines = later
   }
