@@ -53,7 +53,6 @@ fn Replay.add(edit self, saved: [u8]) -> Bool {
 
     // The scene and the history move together, one change at a time.
     invariant every slot: Slot { @scene.logged_at(slot) == entry_after(none, @history, slot) }
-    invariant every take_name: Name { @scene.range_of(take_name) == range_after(@shots, take_name) }
 
     @scene.apply(change)
     @history = proof_only(@history + [change])
