@@ -80,8 +80,7 @@ fn every_route(cuts: [Cut], visited: List<Name>, line: Line, goal: Name) -> List
   found
 }
 
-test "the route is the best of all that there are, and its rows are in order" (seed: u64) {
-  var rng = random.new(seed)
+fn check_drawn_scene(edit rng: random.Rng) {
   scene = draw_scene(edit rng)
   lines = if rng.below(2) == 0 {
     ranges.whole_scene
@@ -106,4 +105,10 @@ test "the route is the best of all that there are, and its rows are in order" (s
       for i in 1..rows.size { expect rows[i - 1].lines.last < rows[i].lines.first }
     }
   }
+}
+
+// Only about one pair of takes in fifty needs a second cut, so each seed draws many scenes.
+test "the route is the best of all that there are, and its rows are in order" (seed: u64) {
+  var rng = random.new(seed)
+  for _ in 0..20 { check_drawn_scene(edit rng) }
 }
