@@ -1,8 +1,9 @@
 # cuts
 
 A script supervisor logs which hand holds each prop at each script line of each take. An editor asks
-where two takes match on every tracked prop, so that a cut there would go unnoticed. The record is
-kept in a folder, in a write-ahead log for each scene, and survives crashes and dead batteries.
+where two takes match on every tracked prop, so that a cut there would go unnoticed, or for the
+fewest such cuts from one take to another. The record is kept in a folder, in a write-ahead log for
+each scene, and survives crashes and dead batteries.
 
 ## Running it
 Build it with `stet release -o out/cuts`, and put out/ on your PATH. This logs takes 1 and 2 of scene
@@ -26,8 +27,10 @@ A prop stays where it was last logged, so the last command prints:
 | `log SCENE TAKE LINE PROP=HOLD...` | Adds entries. It won't replace one that says something else. |
 | `correct SCENE TAKE LINE PROP=HOLD...` | Replaces entries that are on that line. |
 | `retract SCENE TAKE LINE PROP` | Removes an entry, such as one on the wrong line. |
-| `show SCENE [TAKE]` | Lists the entries. |
+| `shot SCENE TAKE FIRST LAST` | Sets the lines that a take covers. LAST may be `end`. |
+| `show SCENE [TAKE]` | Lists the entries, and then their takes' ranges. |
 | `compare SCENE TAKE TAKE` | Lists the spans that match, and the props that differ on the other lines. |
+| `route SCENE TAKE LINE TAKE LINE` | Lists the fewest cuts from the first take and line to the second. |
 
 A HOLD is `left`, `right`, `both` or `on:SURFACE`. Separate entries with spaces. A surface that has `=`
 or ends in a comma is a mistyped command, but other commas are fine, as in `'hat=on:desk, top drawer'`.
@@ -46,13 +49,32 @@ and a note after the rows says that it wasn't checked:
 
 Lines before the first entry of any prop in either take never match.
 
-**A take has no last line.** One that broke off keeps its last states, so it can match on lines that
-were never shot. Check that both takes reached a line before you cut there.
+**Give a range to a take that broke off, or that started mid-scene.** Without one it covers `1-end`, and
+can match on lines that were never shot. Log one of its entries first. After `cuts shoot shot 12 1 1 6`,
+take 1 can only be logged on lines 1 to 6, and the first comparison above prints:
 
-A change is confirmed once its `logged`, `corrected` or `retracted` line is printed. If you didn't
-see that line, run the command again. A `retract` that had been saved is then refused, as its entry is
-gone. The exit code is 1 if the change was refused or there's no such scene or take, 2 for a
-mistyped command, 3 if the record can't be read or written, and 4 if the output can't be written.
+    1-4    match
+    5-6    differ  cup (right / left)
+    7-end  unshot  take 1
+
+Another `shot` replaces the range, unless that would leave an entry outside, and `1 end` removes it.
+
+When two takes never match, others may bridge them. `cuts shoot route 12 1 2 3 20` gets from take 1 on
+line 2 to take 3 on line 20. It prints a row for each cut, which can be made on any of the row's lines,
+and then the props that were left out:
+
+    2-6    take 1 to take 2
+    15-20  take 2 to take 3
+    note: letter is not checked from take 1 to take 2
+
+A change is confirmed once its `logged`, `corrected`, `retracted` or `shot` line is printed. If you
+didn't see that line, run the command again. A `retract` that had been saved is then refused, as its
+entry is gone. The exit code is 1 if the change was refused, there's no such scene, take or route, or a
+route's line is outside its take's range. It's 2 for a mistyped command, 3 if the record can't be read
+or written, and 4 if the output can't be written.
+
+Records from before there was a `shot` command open as they did, with no ranges. But once this version
+has written to a scene, those earlier versions can't open it, so update every machine that reads it.
 
 **Check a copy of the folder before you rely on it,** since one that was interrupted can open without its
 last entries, and with no warning. In a good copy, `show` prints the same for each scene in both folders:
@@ -63,35 +85,51 @@ last entries, and with no warning. In a good copy, `show` prints the same for ea
 ## What's proved
 **Matching**
 - A prop is where its most recent entry in that take put it.
-- A line is in a matching span exactly when either take has logged some prop by then, and each such
-  prop is in the same place in both takes.
+- A line is in a matching span exactly when both takes cover it, either has logged some prop by then,
+  and each such prop is in the same place in both takes.
+- A line is unshot exactly when it's outside a take's range. Its span names each take that lacks it
+  once, in the order given.
 - The spans run in order from line 1, with no gap or overlap, and each is as long as it can be.
 - Each of the other spans names all the tracked props that differ on its lines, and no others. They
   come once each, in order of name, with their place in each take. A prop that's left out isn't named.
-- Each tracked prop that's left out on any line has one note, and no other prop has any. The notes are
-  in order of name, and each gives the first line on which either take has its prop, if there is one.
+- Each tracked prop that's left out on a line that both takes cover has one note, and no other prop has
+  any. The notes are in order of name, and each gives the first line on which either take has its prop,
+  if there is one.
+
+**Routes**
+- A route's cuts lead from the first take to the second. Each row is a whole matching span of its two
+  takes, trimmed to the two lines, and so is inside both takes' ranges.
+- Each row's lines all come after those of the row before, so any choice of lines is in order.
+- If there's a route, one is found, and none has fewer cuts.
+- A row has one note for each tracked prop that's left out on any of its lines, in order of name, and
+  no others.
 
 **The record**
 - A change sets or removes its own entry and no other, and `log` never alters an existing one.
+- A `shot` sets its own take's range, and changes no entry and no other range. No other command changes
+  a range, and none leaves an entry outside its take's range.
 - A command's changes are checked against the scene that's replayed from the log it saves to. They're
-  only refused if a `log` would replace an entry that says something else, or a `correct` or a
-  `retract` finds none. A command that's refused or mistyped saves no change.
+  only refused if a `log` is outside its take's range or would replace an entry that says something
+  else, a `correct` or a `retract` finds no entry, or a `shot` would leave an entry outside or is for a
+  take with neither an entry nor a range. A command that's refused or mistyped saves no change.
 - A change is confirmed only after its scene's log has accepted it, in one record with the rest of its
   command. The tool changes its files only by opening a log and adding to it.
 - No two scenes have the same name for their logs, and a new log's name is never one that server/wal
   keeps for a copy of another.
-- Given those records in order, replay rebuilds exactly the entries that the commands made, and so
-  every prop's state. It skips no record and no change.
+- Given those records in order, replay rebuilds exactly the entries and ranges that the commands made,
+  and so every prop's state. It skips no record and no change.
 
 **The commands**
-- A command saves or reads the scene, takes, line, props and holds that it was given. `compare` keeps
-  its two takes in the order that they were typed.
+- A command saves or reads the scene, takes, lines, props and holds that it was given. `compare` and
+  `route` keep their two takes in the order that they were typed.
 - No command saves a surface that has `=` or ends in a comma.
-- `compare` has one row for each span, with its lines and either `match` or all of its differences,
-  and then a line for each note. `show` has a row for each entry that was asked for, and for nothing
-  else. A confirmation names the change that was saved.
+- `compare` has one row for each span, with its lines and either `match`, all of its differences or the
+  takes that lack it, and then a line for each note. `route` has one row for each cut, and then each
+  row's notes. `show` has a row for each entry that was asked for and for nothing else, and then the
+  range of each of their takes that has one. A confirmation names the change that was saved.
 - Once a command has been read, that's all that goes to standard output.
-- The tool's own code doesn't panic, unless it runs out of memory or stack, and comparing ends.
+- The tool's own code doesn't panic, unless it runs out of memory or stack, and comparing and
+  finding a route both end.
 
 ## What's only tested
 The proofs stop at the log's files, at the words of the command line, and at the cells of a table.
@@ -102,12 +140,14 @@ The proofs stop at the log's files, at the words of the command line, and at the
 - That one scene's files don't get in the way of another's, and that a name fits in a file name.
 - Splitting up the command line, how a name or a hold is spelled, and that a well-formed command isn't
   taken for a mistyped one.
-- Lining up the cells of a table, that `show` is sorted and has no row twice, and the error messages
-  and their exit codes.
-- The tool as a whole. Generated days of logging and correcting, with power cuts, have to print what a
-  slow, plain model does.
+- Lining up the cells of a table, that `show` is sorted and has no row or range twice, and the error
+  messages and their exit codes.
+- Which of the routes with the fewest cuts is chosen. On random scenes, it has to be the one that
+  trying every route picks.
+- The tool as a whole. Generated days of logging, correcting and setting ranges, with power cuts, have
+  to print what a slow, plain model does.
 - Size. With 40,000 entries in one scene, logging or comparing takes about 20 ms. Other scenes add
-  nothing to that.
+  nothing to that. A route through 50 takes and 5,000 entries took at most 0.3 s in the scenes tried.
 
 ## What's checked as it runs
 Damage is checked for whenever a log is read, and stops the command. But a log that has lost its end,
