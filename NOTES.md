@@ -1,7 +1,10 @@
 # Notes
 
 ## Open questions
-None.
+- What should `rename` do where OLD and NEW both have an entry on one line of one take, with different
+  holds? The ticket says that each of OLD's entries becomes NEW's, but a line has room for only one, so
+  the other would be lost, against rule 5. For now the whole rename is refused, until one of the two is
+  corrected or retracted.
 
 ## Rules that must always hold
 1. If I'm told that a span matches, then on each of its lines every tracked prop is in the same place
@@ -19,6 +22,8 @@ None.
    route exists I get one, and none has fewer cuts.
 9. A confirmed range survives crashes as an entry does, and changes no entry.
 10. No entry lies outside its take's range.
+11. Once a rename is confirmed, no take of that scene has an entry left under the old name.
+12. A rename changes no other scene, and no prop but those two.
 
 ## Other rules
 - Scenes, takes, props and surfaces are names. Case, extra spaces and the way an accent was typed
@@ -37,8 +42,11 @@ None.
 - `shot` is refused for a take with neither an entry nor a range, and if it would leave entries outside
   the range. Then it names the earliest one's line.
 - Only the LAST of `shot` can be `end`, in any case. That's the same as line 9223372036854775807.
-- Repeating a `log`, a `correct` or a `shot` succeeds. Repeating a `retract` is refused, as the entry
-  is gone, and so is repeating a `shot` that removed the range of a take with no entries.
+- Where a rename's two props have entries on the same line of a take, and the holds are the same, they
+  become one entry, which the confirmation counts. If the holds differ, the rename is refused, and the
+  message names the first such line that `show` lists, with both holds.
+- Repeating a `log`, a `correct` or a `shot` succeeds. Repeating a `retract` or a `rename` is refused, as
+  the entries are gone, and so is repeating a `shot` that removed the range of a take with no entries.
 - A take whose entries were all retracted is unknown again, and such a prop is no longer tracked. The
   take keeps its range, which `show` leaves out, but which still limits `log`.
 - Differing lines share a row while the same props are in the same places. Props are sorted by name,
@@ -61,7 +69,8 @@ None.
   that the first release named with a `~` is still used. While scene-12~.0 is there, scene 12 can't be
   started, so rename it and scene-12~.1 with `%7E` for the `~`. Ignore the error's advice to empty
   the folder.
-- Corrected and retracted entries stay in the log's files, though no command shows them.
+- Corrected and retracted entries, and a renamed prop's old name, stay in the log's files, though no
+  command shows them.
 - A write waits about ten seconds for another write to the same scene, and then exits with 3.
 - `show`, `compare` and `route` write nothing, and don't wait for a write. So they may see a change that
   hasn't been confirmed yet, and that then fails.
