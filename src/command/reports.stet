@@ -42,6 +42,11 @@ internal fn refusal(reason: Refusal) -> Text {
     :outside_range(slot, range) => outside_range(slot.take_name, slot.line, range)
     :unknown_take(take_name) => "take {take_name}, nothing is logged yet. Log an entry first"
     :leaves_entry_outside(shot, line) => "take {shot.take_name}, line {line} has an entry, which would be outside {line_range(shot.range)}"
+    :unknown_prop(prop) => "this scene, nothing is logged for {prop}"
+    :holds_clash(slot, hold, other, other_hold) => {
+      "{place(slot)} is {hold.text()}, but {other} is {other_hold.text()}. "
+        + "Correct or retract one of them first"
+    }
   }
 }
 

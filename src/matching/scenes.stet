@@ -20,6 +20,9 @@ pub type Refusal =
   | outside_range(Slot, Range)
   | unknown_take(Name)
   | leaves_entry_outside(Shot, Line)
+  | unknown_prop(Name)
+  // A rename would put this entry where that other prop has one with a different hold.
+  | holds_clash(Slot, Hold, Name, Hold)
 
 // What the slot holds after these changes, if it held `had` before. The last change to it decides.
 pub spec fn entry_after(had: Hold?, changes: [Change], slot: Slot) -> Hold? {
