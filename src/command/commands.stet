@@ -11,7 +11,7 @@ import matching/routes
 import matching/scenes { Action, Change, Refusal, Scene, Shot, Slot }
 import matching/spans { Takes }
 import server/wal
-import storage/journal
+import storage/journal { Request }
 import ./operands { BadOperand }
 import ./reports
 import ./wording { confirmation_wording, shot_wording }
@@ -48,10 +48,11 @@ spec fn is_at(slot: Slot, typed_take: Str, line: Line) -> Bool {
   Name.read(typed_take) == slot.take_name and slot.line == line
 }
 
-// The command was typed for this scene and these changes, one for each of its props.
-spec fn asks_for(command: Command, scene_name: Name, changes: [Change]) -> Bool {
+// The command was typed for this scene and this request, which has a change for each of its props.
+spec fn asks_for(command: Command, scene_name: Name, request: Request) -> Bool {
   match command {
     :log(scene, take_name, line, typed) => Name.read(scene) == scene_name
+      and request is :change(changes)
       and changes.size == typed.size
       and every i, change in changes {
         is_at(change.slot, take_name, line)
@@ -59,6 +60,7 @@ spec fn asks_for(command: Command, scene_name: Name, changes: [Change]) -> Bool 
           and operands.says(typed[i], change.slot.prop, hold)
       }
     :correct(scene, take_name, line, typed) => Name.read(scene) == scene_name
+      and request is :change(changes)
       and changes.size == typed.size
       and every i, change in changes {
         is_at(change.slot, take_name, line)
@@ -66,24 +68,20 @@ spec fn asks_for(command: Command, scene_name: Name, changes: [Change]) -> Bool 
           and operands.says(typed[i], change.slot.prop, hold)
       }
     :retract(scene, take_name, line, prop) => Name.read(scene) == scene_name
+      and request is :change(changes)
       and changes.size == 1
       and every change in changes {
         is_at(change.slot, take_name, line)
           and change.action is :retract
           and Name.read(prop) == change.slot.prop
       }
-    :shot(scene, _, _, _) => Name.read(scene) == scene_name and changes.is_empty()
+    :shot(scene, take_name, first, last) => Name.read(scene) == scene_name
+      and request is :shot(shot)
+      and Name.read(take_name) == shot.take_name
+      and shot.range.first == first
+      and operands.names_line(last, shot.range.last)
     :show(_, _) | :compare(_, _, _) | :route(_, _, _, _, _) => false
   }
-}
-
-// The command was typed for this shot, or for none.
-spec fn asks_for_shot(command: Command, shot: Shot?) -> Bool {
-  :shot(_, take_name, first, last) = command else return shot is none
-  shot is some(asked)
-    and Name.read(take_name) == asked.take_name
-    and asked.range.first == first
-    and operands.names_line(last, asked.range.last)
 }
 
 fn changes_at(
@@ -100,10 +98,12 @@ fn changes_at(
 
 // Returns the confirmation.
 fn save(folder: Path, scene: Str, changes: [Change]) -> Text {
-  claim if succeeds { journal.commit(changes: changes) returned _ }
+  claim if succeeds {
+    any journal.commit(_, _, request) returned _ { request is :change(saved) and saved == changes }
+  }
 
   scene_name = operands.name("scene", scene)
-  journal.commit(folder, scene_name, changes)
+  journal.commit(folder, scene_name, :change(changes))
   changes.map(change => reports.confirmation(scene_name, change)).join("")
 }
 
@@ -149,28 +149,31 @@ fn route(scene: Scene, takes: Takes, lines: Range) -> Text {
 // Returns what to print.
 fn execute(folder: Path, command: Command) -> Text {
   // What's saved is what was typed, all at once, and it's confirmed only after it's saved.
-  claim before journal.commit(into, scene_name, changes, shot) {
-    into == folder and asks_for(command, scene_name, changes) and asks_for_shot(command, shot)
+  claim before journal.commit(into, scene_name, request) {
+    into == folder and asks_for(command, scene_name, request)
   }
 
   claim journal.commit.calls.size <= 1
   claim if succeeds and command is :log(_, _, _, _) | :correct(_, _, _, _) | :retract(_, _, _, _) {
-    any journal.commit(_, scene_name, changes, _) returned _ {
-      result == changes.map(change => confirmation_wording(scene_name, change)).join("")
+    any journal.commit(_, scene_name, request) returned _ {
+      request is :change(changes)
+        and result == changes.map(change => confirmation_wording(scene_name, change)).join("")
     }
   }
 
   claim if succeeds and command is :shot(_, _, _, _) {
-    any journal.commit(_, scene_name, _, shot) returned _ {
-      shot is some(saved) and result == shot_wording(scene_name, saved)
+    any journal.commit(_, scene_name, request) returned _ {
+      request is :shot(saved) and result == shot_wording(scene_name, saved)
     }
   }
 
   // No surface that's saved has swallowed the next entry, or the comma before it.
-  claim before journal.commit(_, _, changes, _) {
-    every change in changes {
-      if change.action is :log(:on(surface)) | :correct(:on(surface)) {
-        not Str(surface).has('=') and not Str(surface).ends_with(",")
+  claim before journal.commit(_, _, request) {
+    if request is :change(changes) {
+      every change in changes {
+        if change.action is :log(:on(surface)) | :correct(:on(surface)) {
+          not Str(surface).has('=') and not Str(surface).ends_with(",")
+        }
       }
     }
   }
@@ -245,7 +248,7 @@ fn execute(folder: Path, command: Command) -> Text {
         range: operands.range(first, operands.last_line(last)),
       }
 
-      journal.commit(folder, scene_name, [], shot)
+      journal.commit(folder, scene_name, :shot(shot))
       reports.shot_confirmation(scene_name, shot)
     }
     :show(scene, none) => {

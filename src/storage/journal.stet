@@ -190,25 +190,47 @@ pub fn load(folder: Path, scene_name: Name) -> Scene {
   when_free(() => read_log(folder, name)).scene
 }
 
-// Fails if one of the changes is refused, or if the shot is once they've been made.
-fn check(take scene: Scene, changes: [Change], shot: Shot?) {
-  changed = scene.after(changes)
-  if shot is some(asked) { _ = changed.after_shot(asked) }
+// What a command asks of its scene.
+pub type Request = change(List<Change>) | shot(Shot)
+
+spec fn is_request_allowed(scene: Scene, request: Request) -> Bool {
+  match request {
+    :change(changes) => are_allowed(scene, changes)
+    :shot(shot) => is_shot_allowed(scene, shot)
+  }
 }
 
-// Saves all of the changes and the shot, or fails if one is refused. They're on disk when this
-// returns.
-pub fn commit(folder: Path, scene_name: Name, changes: [Change], shot: Shot? = none) {
-  // What's saved is these changes and this shot, as one record, in this scene's log.
+// The record does what was requested, and nothing else.
+spec fn is_record_for(record: Record, request: Request) -> Bool {
+  match request {
+    :change(changes) => record.changes == changes and record.shot is none
+    :shot(shot) => record.changes.is_empty() and record.shot == shot
+  }
+}
+
+// Returns what to save for the request, or fails if the scene refuses it.
+fn record_for(take scene: Scene, request: Request) -> Record fails Refusal {
+  claim succeeds == is_request_allowed(old scene, request)
+  claim if succeeds { is_record_for(result, request) }
+
+  match request {
+    :change(changes) => {
+      _ = scene.after(changes)
+      Record { changes }
+    }
+    :shot(shot) => {
+      _ = scene.after_shot(shot)
+      Record { changes: [], shot }
+    }
+  }
+}
+
+// Saves all that's requested, or fails if any of it is refused. It's on disk when this returns.
+pub fn commit(folder: Path, scene_name: Name, request: Request) {
+  // What's saved is this request, as one record, in this scene's log.
   claim never uses wal.open_blocking except [open_log]
   claim before open_log(from, name) {
     from == folder and find_log(folder, scene_name) returned name
-  }
-
-  claim before wal.BlockingLog.append(_, saved) {
-    bytes.try_decode<Record>(saved) is some(record)
-      and record.changes == changes
-      and record.shot == shot
   }
 
   claim wal.BlockingLog.append.calls.size <= 1
@@ -217,43 +239,39 @@ pub fn commit(folder: Path, scene_name: Name, changes: [Change], shot: Shot? = n
   // It only adds to the log, and never rewrites or removes what was confirmed before.
   claim never uses files except [files.read, wal.open_blocking, wal.BlockingLog.append]
 
-  // The scene in the locked log has accepted them, and the entries that it then had are those that
-  // the log will replay to once it has the record.
-  claim before wal.BlockingLog.append(_, _) {
-    last Scene.after returned confirmed and any open_log returned (_, replay) {
-      are_allowed(replay.scene, changes) and every slot: Slot {
-        confirmed.logged_at(slot) == entry_after(none, replay.history + changes, slot)
-      }
+  // The scene in the locked log has accepted it, and the entries that the record gives that scene
+  // are those that the log will replay to once it has the record.
+  claim before wal.BlockingLog.append(_, saved) {
+    bytes.try_decode<Record>(saved) is some(record) and any open_log returned (_, replay) {
+      is_record_for(record, request)
+        and is_request_allowed(replay.scene, request)
+        and every slot: Slot {
+          entry_after(replay.scene.logged_at(slot), record.changes, slot)
+            == entry_after(none, replay.history + record.changes, slot)
+        }
     }
   }
 
-  claim before wal.BlockingLog.append(_, _) {
-    last Scene.after returned confirmed
-      and if shot is some(asked) { is_shot_allowed(confirmed, asked) }
-  }
-
-  // They're only refused if one isn't allowed, and then nothing is saved.
+  // It's only refused if it isn't allowed, and then nothing is saved.
   claim if fails Refusal(_) { wal.BlockingLog.append never called }
   claim if fails Refusal(_) {
-    (last has_files returned false and not are_allowed(Scene.new(), changes))
-      or any open_log returned (_, replay) { not are_allowed(replay.scene, changes) }
-      or (shot is some(asked)
-        and last Scene.after returned changed
-        and not is_shot_allowed(changed, asked))
+    (last has_files returned false and not is_request_allowed(Scene.new(), request))
+      or any open_log returned (_, replay) { not is_request_allowed(replay.scene, request) }
   }
 
   // Opening a log creates it, which a command that will be refused shouldn't do.
   name = find_log(folder, scene_name)
-  if not has_files(folder, name) { check(Scene.new(), changes, shot) }
+  if not has_files(folder, name) { _ = record_for(Scene.new(), request) }
 
   var (log, replay) = when_free(() => open_log(folder, name))
+  spec before = replay
+  record = record_for(replay.scene, request)
   prove every slot: Slot {
-    entry_after(replay.scene.logged_at(slot), changes, slot)
-      == entry_after(none, replay.history + changes, slot)
+    entry_after(before.scene.logged_at(slot), record.changes, slot)
+      == entry_after(none, before.history + record.changes, slot)
   } by {
-    scenes.changes_add_up(replay.history, changes, slot)
+    scenes.changes_add_up(before.history, record.changes, slot)
   }
 
-  check(replay.scene, changes, shot)
-  log.append(bytes.encode(Record { changes, shot }))
+  log.append(bytes.encode(record))
 }
