@@ -466,12 +466,107 @@ test "route says why it has no answer" with scenarios {
   })
 }
 
+test "a mistyped prop is renamed in every take, and a surface of that name isn't" with scenarios {
+  with_tool(() => {
+    _ = cuts("log 12 1 1 mug=left key=on:mgu")
+    _ = cuts("log 12 1 5 mgu=right")
+    _ = cuts("log 12 2 1 mgu=left key=on:mgu")
+    expect cuts("rename 12 MGU mug") == "renamed scene 12: mgu to mug, 2 entries\n"
+    expect cuts("compare 12 1 2") == "1-4    match\n5-end  differ  mug (right / left)\n"
+    expect cuts("route 12 1 1 2 9") == "1-4  take 1 to take 2\n"
+    expect_failure(
+      "rename 12 mgu mug",
+      1,
+      "nothing was saved. In this scene, nothing is logged for mgu",
+    )
+    expect_failure("rename 12 mug Mug", 2, "the old and new names are both mug")
+    expect cuts("show 12") == """
+      take  line  prop  hold
+      1     1     key   on:mgu
+      1     1     mug   left
+      1     5     mug   right
+      2     1     key   on:mgu
+      2     1     mug   left
+
+      """
+  })
+}
+
+test "a rename leaves ranges and other scenes alone, and frees the old name" with scenarios {
+  with_tool(() => {
+    for scene in [12, 13] { _ = cuts("log {scene} 1 2 cup=left") }
+    _ = cuts("shot 12 1 2 6")
+    expect cuts("rename 12 cup ' Tea  Mug'") == "renamed scene 12: cup to tea mug, 1 entry\n"
+    _ = cuts("log 12 1 2 cup=right")
+    expect cuts("show 12") == """
+      take  line  prop     hold
+      1     2     cup      right
+      1     2     tea mug  left
+      shot scene 12, take 1: 2-6
+
+      """
+    expect cuts("show 13") == "take  line  prop  hold\n1     2     cup   left\n"
+  })
+}
+
+test "a rename that would overwrite an entry is refused whole, until the two agree" with scenarios {
+  with_tool(() => {
+    _ = cuts("log 12 1 1 mgu=both")
+    _ = cuts("log 12 2 5 mgu=right mug=left")
+    before = cuts("show 12")
+    expect_failure(
+      "rename 12 mgu mug",
+      1,
+      "nothing was saved. In take 2, line 5: mgu is right, but mug is left. "
+        + "Correct or retract one of them first",
+    )
+    expect cuts("show 12") == before
+
+    _ = cuts("correct 12 2 5 mug=right")
+    expect cuts("rename 12 mgu mug") == "renamed scene 12: mgu to mug, 2 entries\n"
+    expect cuts("show 12")
+      == "take  line  prop  hold\n1     1     mug   both\n2     5     mug   right\n"
+  })
+}
+
+test "a rename that's mistyped, or is for an unknown scene, changes nothing" with scenarios {
+  with_tool(() => {
+    _ = cuts("log 12 1 1 cup=left")
+    for props in ["cup=left mug", "cup cup=left"] {
+      expect_failure("rename 12 {props}", 2, "\"cup=left\" should be just a prop, with no =")
+    }
+
+    for props in ["' ' mug", "cup ' '"] {
+      expect_failure(
+        "rename 12 {props}",
+        2,
+        "a prop's name can't be blank or have control characters",
+      )
+    }
+
+    expect run_command("shoot rename 12 cup").exit_code == 2
+    expect_failure("rename 21 hat HAT", 2, "the old and new names are both hat")
+    expect_failure(
+      "rename 21 cup mug",
+      1,
+      "nothing was saved. In this scene, nothing is logged for cup",
+    )
+    expect cuts("show 12") == "take  line  prop  hold\n1     1     cup   left\n"
+    expect read_file_bytes("shoot/scene-21.0") is none
+  })
+}
+
+test "the help lists rename" with scenarios {
+  with_tool(() => { expect cuts("--help").contains("rename SCENE OLD NEW") })
+}
+
 // Each kind of write, to follow `log_two_takes`.
 table Write | arguments: Str {
   log       | "shoot log 12 1 5 cup=right key=on:bar"
   correct   | "shoot correct 12 2 1 cup=both key=both"
   retract   | "shoot retract 12 2 1 key"
   rival_log | "shoot log 12 1 5 cup=both"
+  rename    | "shoot rename 12 cup mug"
   shot      | "shoot shot 12 1 1 4"
   new_scene | "shoot log 13 1 1 hat=left bag=right"
 }
@@ -722,6 +817,7 @@ test "damage to a confirmed record stops each command, and isn't written over" w
       "route 12 1 1 2 5",
       "log 12 1 2 cup=left",
       "shot 12 1 1 6",
+      "rename 12 cup mug",
     ] {
       outcome = run_command("shoot {command}")
       expect outcome.exit_code == 3 and outcome.stdout == ""
@@ -857,7 +953,8 @@ test "each command takes a scene's name of up to 246 bytes, and calls a longer o
   with_tool(() => {
     log_two_takes()
     for (verb, rest) in [
-      ("log", "1 1 cup=left"),
+      ("log", "1 1 cup=left key=left"),
+      ("rename", "key hat"),
       ("correct", "1 1 cup=both"),
       ("shot", "1 1 6"),
       ("show", ""),

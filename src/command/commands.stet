@@ -7,6 +7,7 @@ import io
 import system
 import matching/holds { Hold, Line, Name }
 import matching/ranges { Range }
+import matching/renames
 import matching/routes
 import matching/scenes { Action, Change, Refusal, Scene, Shot, Slot }
 import matching/spans { Takes }
@@ -29,6 +30,8 @@ pub type Command =
   | correct(scene: Text, take_name: Text, line: Line, entries: Operands)
   // remove an entry that was logged by mistake
   | retract(scene: Text, take_name: Text, line: Line, prop: Text)
+  // give a prop another name throughout a scene
+  | rename(scene: Text, old: Text, new: Text)
   // set the lines that a take covers, where LAST may be end
   | shot(scene: Text, take_name: Text, first: Line, last: Text)
   // list a scene's entries, or one take's
@@ -75,6 +78,10 @@ spec fn asks_for(command: Command, scene_name: Name, request: Request) -> Bool {
           and change.action is :retract
           and Name.read(prop) == change.slot.prop
       }
+    :rename(scene, old_prop, new_prop) => Name.read(scene) == scene_name
+      and request is :rename(rename)
+      and Name.read(old_prop) == rename.old_prop
+      and Name.read(new_prop) == rename.new_prop
     :shot(scene, take_name, first, last) => Name.read(scene) == scene_name
       and request is :shot(shot)
       and Name.read(take_name) == shot.take_name
@@ -103,7 +110,7 @@ fn save(folder: Path, scene: Str, changes: [Change]) -> Text {
   }
 
   scene_name = operands.name("scene", scene)
-  journal.commit(folder, scene_name, :change(changes))
+  _ = journal.commit(folder, scene_name, :change(changes))
   changes.map(change => reports.confirmation(scene_name, change)).join("")
 }
 
@@ -241,6 +248,12 @@ fn execute(folder: Path, command: Command) -> Text {
 
       save(folder, scene, [Change { slot, action: :retract }])
     }
+    :rename(scene, old_prop, new_prop) => {
+      scene_name = operands.name("scene", scene)
+      rename = operands.rename(old_prop, new_prop)
+      saved = journal.commit(folder, scene_name, :rename(rename))
+      reports.rename_confirmation(scene_name, rename, renames.entry_count(saved))
+    }
     :shot(scene, take_name, first, last) => {
       scene_name = operands.name("scene", scene)
       shot = Shot {
@@ -248,7 +261,7 @@ fn execute(folder: Path, command: Command) -> Text {
         range: operands.range(first, operands.last_line(last)),
       }
 
-      journal.commit(folder, scene_name, :shot(shot))
+      _ = journal.commit(folder, scene_name, :shot(shot))
       reports.shot_confirmation(scene_name, shot)
     }
     :show(scene, none) => {

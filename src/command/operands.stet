@@ -1,6 +1,7 @@
 // Turns what was typed into names, lines and holds.
 import matching/holds { Hold, Line, Name, end_of_scene }
 import matching/ranges { Range }
+import matching/renames { Rename }
 
 internal data BadOperand { message: Text }
 
@@ -21,6 +22,15 @@ internal fn lone_prop(typed: Str) -> Name {
   }
 
   name("prop", typed)
+}
+
+internal fn rename(typed_old: Str, typed_new: Str) -> Rename {
+  (old_prop, new_prop) = (lone_prop(typed_old), lone_prop(typed_new))
+  if old_prop == new_prop {
+    fail BadOperand { message: "the old and new names are both {old_prop}" }
+  }
+
+  Rename { old_prop, new_prop }
 }
 
 // The operand is this line's number, or `end` for the highest line.

@@ -2,6 +2,7 @@
 import unicode
 import matching/holds { Hold, Line, Name, end_of_scene, take_order }
 import matching/ranges { Range, whole_scene }
+import matching/renames { Rename }
 import matching/routes { Cut, NotedCut }
 import matching/scenes { Action, Change, Refusal, Scene, Shot, Slot }
 import matching/spans { Comparison, Note, Positions, Span, Takes }
@@ -28,6 +29,11 @@ internal fn shot_confirmation(scene_name: Name, shot: Shot) -> Text {
   claim result == shot_wording(scene_name, shot)
 
   "shot scene {scene_name}, take {shot.take_name}: {line_range(shot.range)}\n"
+}
+
+internal fn rename_confirmation(scene_name: Name, rename: Rename, entry_count: Int) -> Text {
+  noun = if entry_count == 1 { "entry" } else { "entries" }
+  "renamed scene {scene_name}: {rename.old_prop} to {rename.new_prop}, {entry_count} {noun}\n"
 }
 
 internal fn outside_range(take_name: Name, line: Line, range: Range) -> Text {

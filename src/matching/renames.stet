@@ -38,3 +38,6 @@ pub fn Rename.changes_in(self, scene: Scene) -> List<Change> fails Refusal {
 
   changes
 }
+
+// Returns how many entries a rename's changes take from the old name.
+pub fn entry_count(changes: [Change]) -> Int { changes.count(change => change.action is :retract) }

@@ -9,6 +9,7 @@ import error
 import io
 import matching/holds { Name }
 import matching/ranges { whole_scene }
+import matching/renames { Rename }
 import matching/scenes {
   Change, Refusal, Scene, Shot, Slot, are_allowed, entry_after, is_shot_allowed, range_after,
 }
@@ -191,12 +192,13 @@ pub fn load(folder: Path, scene_name: Name) -> Scene {
 }
 
 // What a command asks of its scene.
-pub type Request = change(List<Change>) | shot(Shot)
+pub type Request = change(List<Change>) | shot(Shot) | rename(Rename)
 
 spec fn is_request_allowed(scene: Scene, request: Request) -> Bool {
   match request {
     :change(changes) => are_allowed(scene, changes)
     :shot(shot) => is_shot_allowed(scene, shot)
+    :rename(_) => true
   }
 }
 
@@ -205,6 +207,7 @@ spec fn is_record_for(record: Record, request: Request) -> Bool {
   match request {
     :change(changes) => record.changes == changes and record.shot is none
     :shot(shot) => record.changes.is_empty() and record.shot == shot
+    :rename(_) => record.shot is none
   }
 }
 
@@ -222,11 +225,13 @@ fn record_for(take scene: Scene, request: Request) -> Record fails Refusal {
       _ = scene.after_shot(shot)
       Record { changes: [], shot }
     }
+    :rename(rename) => Record { changes: rename.changes_in(scene) }
   }
 }
 
-// Saves all that's requested, or fails if any of it is refused. It's on disk when this returns.
-pub fn commit(folder: Path, scene_name: Name, request: Request) {
+// Saves all that's requested, or fails if any of it is refused. Returns the changes that it made,
+// which are on disk by then.
+pub fn commit(folder: Path, scene_name: Name, request: Request) -> List<Change> {
   // What's saved is this request, as one record, in this scene's log.
   claim never uses wal.open_blocking except [open_log]
   claim before open_log(from, name) {
@@ -274,4 +279,5 @@ pub fn commit(folder: Path, scene_name: Name, request: Request) {
   }
 
   log.append(bytes.encode(record))
+  record.changes
 }

@@ -9,7 +9,7 @@ const cup = Slot { take_name: "1", line: 3, prop: "cup" }
 test "a scene with no log is empty" { expect load("shoot", "12").tracked_props() == [] }
 
 test "a commit is replayed, in its own scene only" {
-  commit("shoot", "12/a", :change([Change { slot: cup, action: :log(:on("bar")) }]))
+  _ = commit("shoot", "12/a", :change([Change { slot: cup, action: :log(:on("bar")) }]))
   expect load("shoot", "12/a").logged_at(cup) == :on("bar")
   expect load("shoot", "12%2Fa").logged_at(cup) is none
 }
@@ -24,7 +24,7 @@ test "a scene's log doesn't depend on which other scenes there are" {
   names: List<Name> = each(["12", longer], [longer, "12"])
   for line in [1, 2] {
     for name in names {
-      commit("shoot", name, :change([
+      _ = commit("shoot", name, :change([
         Change { slot: Slot { ..cup, line }, action: :log(:on(name)) },
       ]))
     }
@@ -39,8 +39,8 @@ test "a scene's log doesn't depend on which other scenes there are" {
 
 test "every change in a record is replayed" {
   key = Slot { ..cup, prop: "key" }
-  commit("shoot", "12", :change([cup, key].map(slot => Change { slot, action: :log(:left) })))
-  commit("shoot", "12", :change([
+  _ = commit("shoot", "12", :change([cup, key].map(slot => Change { slot, action: :log(:left) })))
+  _ = commit("shoot", "12", :change([
     Change { slot: cup, action: :correct(:on("bar")) },
     Change { slot: key, action: :retract },
   ]))
@@ -56,9 +56,9 @@ test "if one change is refused, none is saved" {
 }
 
 test "a take's latest range is replayed, beside its entries" {
-  commit("shoot", "12", :change([Change { slot: cup, action: :log(:left) }]))
+  _ = commit("shoot", "12", :change([Change { slot: cup, action: :log(:left) }]))
   for range in [Range { first: 3, last: 3 }, whole_scene, Range { first: 2, last: 6 }] {
-    commit("shoot", "12", :shot(Shot { take_name: "1", range }))
+    _ = commit("shoot", "12", :shot(Shot { take_name: "1", range }))
     scene = load("shoot", "12")
     expect scene.range_of("1") == range and scene.range_of("2") == whole_scene
     expect scene.logged_at(cup) == :left
@@ -70,7 +70,7 @@ test "a range that's refused isn't saved" {
   expect commit("shoot", "12", :shot(late)) fails scenes.Refusal(:unknown_take(_))
   expect not has_files("shoot", log_name("12"))
 
-  commit("shoot", "12", :change([Change { slot: cup, action: :log(:left) }]))
+  _ = commit("shoot", "12", :change([Change { slot: cup, action: :log(:left) }]))
   expect commit("shoot", "12", :shot(late)) fails scenes.Refusal(:leaves_entry_outside(_, 3))
   expect load("shoot", "12").range_of("1") == whole_scene
 }
