@@ -604,6 +604,15 @@ test "two writes at once act as if one ran after the other" with scenarios {
   })
 }
 
+test "a rename doesn't overwrite an entry that's logged at the same time" with scenarios {
+  (rename, rival) = (Write.rename.arguments, "shoot log 12 2 1 mug=both")
+  (first, second) = each((rename, rival), (rival, rename))
+  with_tool(() => {
+    log_two_takes()
+    check_concurrent(first, second, reads: reads, busy: ["another process"])
+  })
+}
+
 test "a comparison sees all of a write or none of it" with scenarios {
   write = each(Write.all)
   with_tool(() => {
@@ -666,6 +675,7 @@ data Step {
   line: FewLines,
   operands: Operands,
   shot: (FewLines, FewLines?)?,  // a range to give the take next
+  rename: (Prop, Prop)?,         // a prop to rename after that, and its new name
   other_take: FewTakes,          // to compare with afterward, and find a route to
   route_length: FewLines,
   loses_power: Bool,
@@ -692,6 +702,15 @@ fn check_shot(edit record: Model, scene: Text, take_name: Text, range: Coverage)
   expect_rows("shot", operands, record.shoot(scene, take_name, range))
 }
 
+fn check_rename(edit record: Model, scene: Text, from: Text, to: Text) {
+  if from == to {
+    expect run_command("shoot rename {scene} {from} {to}").exit_code == 2
+    return
+  }
+
+  expect_rows("rename", [scene, from, to], record.rename(scene, from, to))
+}
+
 // Takes the step in the tool and in the model, and then compares two takes and routes between them.
 fn check_step(edit record: Model, step: Step) {
   (scene, take_name, other) = (step.scene.text, step.in_take.text, step.other_take.text)
@@ -711,6 +730,7 @@ fn check_step(edit record: Model, step: Step) {
     check_shot(edit record, scene, take_name, Coverage { first: first.number, last: last?.number })
   }
 
+  if step.rename is some((from, to)) { check_rename(edit record, scene, from.name, to.name) }
   if step.loses_power { power_loss() }
   expect_rows("compare", [scene, take_name, other], record.compare(scene, take_name, other))
 
@@ -751,6 +771,7 @@ fn draw_step(edit rng: random.Rng, props: Int, holds: Int) -> Step {
       (Prop.all[rng.below(props)], FewHolds.all[rng.below(holds)])
     }),
     shot: none,
+    rename: none,
     other_take: FewTakes.all[rng.below(4)],
     route_length: FewLines.all[rng.below(4)],
     loses_power: rng.below(4) == 0,
@@ -759,13 +780,13 @@ fn draw_step(edit rng: random.Rng, props: Int, holds: Int) -> Step {
 
 // Generated steps seldom correct an entry that's there, or fill two takes enough for them to match.
 // So here half of the steps go back to an earlier one, and some days have very few props. On half
-// of the days, takes are given ranges.
+// of the days, takes are given ranges, and on half, props are renamed.
 test "a day of logging and correcting agrees with the model" (seed: u64) with scenarios {
   set_time_limit(120s)
   with_tool(() => {
     var rng = random.new(seed), record = Model {}, earlier = List<Step>()
     (props, holds) = (1 + rng.below(5), 2 + rng.below(4))
-    has_ranges = rng.below(2) == 0
+    (has_ranges, has_renames) = (rng.below(2) == 0, rng.below(2) == 0)
     for _ in 0..40 {
       var step = draw_step(edit rng, props, holds)
       if rng.below(2) == 0 and rng.choice(earlier) is some(logged) {
@@ -780,6 +801,10 @@ test "a day of logging and correcting agrees with the model" (seed: u64) with sc
       earlier.push(step)
       if has_ranges and rng.below(3) == 0 {
         step.shot = (FewLines.all[rng.below(3)], FewLines.all.get(rng.below(5)))
+      }
+
+      if has_renames and rng.below(4) == 0 {
+        step.rename = (Prop.all[rng.below(props)], Prop.all[rng.below(5)])
       }
 
       check_step(edit record, step)
@@ -885,6 +910,16 @@ test "a surface that can no longer be typed is still shown, compared and mended"
     _ = cuts("log 12 1 3 hat=on:desk key=right")
     _ = cuts("correct 12 2 3 hat=on:desk")
     expect cuts("compare 12 1 2") == "1-end  match\n"
+  })
+}
+
+test "a rename keeps a surface that can no longer be typed" with scenarios {
+  with_tool(() => {
+    write_file("shoot/scene-12.0", run_on_surfaces_0)
+    write_file("shoot/scene-12.1", run_on_surfaces_1)
+    before = cuts("show 12")
+    expect cuts("rename 12 hat cap") == "renamed scene 12: hat to cap, 4 entries\n"
+    expect cuts("show 12") == before.replace("hat", "cap")
   })
 }
 

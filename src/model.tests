@@ -77,6 +77,25 @@ pub fn Model.shoot(edit self, scene: Text, take_name: Text, range: Coverage) -> 
   ["shot scene {scene}, take {take_name}: {range.text()}"]
 }
 
+// Returns the line that confirms `rename`, or none if it's refused.
+pub fn Model.rename(edit self, scene: Text, from: Text, to: Text) -> List<Text>? {
+  count = @entries.count(entry => entry.scene == scene and entry.prop == from)
+  if count == 0 { return none }
+
+  var renamed = List<Entry>()
+  for entry in @entries {
+    is_renamed = entry.scene == scene and entry.prop == from
+    renamed.push_unique(if is_renamed { Entry { ..entry, prop: to } } else { entry })
+  }
+
+  // No prop can be in two places on one line.
+  places = Set.of(renamed.map(entry => (entry.scene, entry.take_name, entry.line, entry.prop)))
+  if places.size < renamed.size { return none }
+
+  @entries = renamed
+  ["renamed scene {scene}: {from} to {to}, {count.with_noun("entry", "entries")}"]
+}
+
 // Returns the rows of `show`, with one space between cells, or none if there's nothing to show.
 pub fn Model.show(self, scene: Str, only_take: Str?) -> List<Text>? {
   found = @entries
