@@ -15,7 +15,7 @@ import server/wal
 import storage/journal { Request }
 import ./operands { BadOperand }
 import ./reports
-import ./wording { confirmation_wording, shot_wording }
+import ./wording { confirmation_wording, rename_wording, shot_wording }
 
 // Logs which hand holds each prop in each take, and finds the lines where two takes match.
 // The record is kept in FOLDER. A HOLD is left, right, both or on:SURFACE.
@@ -174,7 +174,15 @@ fn execute(folder: Path, command: Command) -> Text {
     }
   }
 
-  // No surface that's saved has swallowed the next entry, or the comma before it.
+  claim if succeeds and command is :rename(_, _, _) {
+    any journal.commit(_, scene_name, request) returned saved {
+      request is :rename(rename)
+        and result
+          == rename_wording(scene_name, rename, saved.count(change => change.action is :retract))
+    }
+  }
+
+  // No surface that's typed and saved has swallowed the next entry, or the comma before it.
   claim before journal.commit(_, _, request) {
     if request is :change(changes) {
       every change in changes {

@@ -25,6 +25,10 @@ internal fn lone_prop(typed: Str) -> Name {
 }
 
 internal fn rename(typed_old: Str, typed_new: Str) -> Rename {
+  claim if succeeds {
+    Name.read(typed_old) == result.old_prop and Name.read(typed_new) == result.new_prop
+  }
+
   (old_prop, new_prop) = (lone_prop(typed_old), lone_prop(typed_new))
   if old_prop == new_prop {
     fail BadOperand { message: "the old and new names are both {old_prop}" }

@@ -9,7 +9,7 @@ import matching/spans { Comparison, Note, Positions, Span, Takes }
 import ./wording {
   are_entries_of, are_shots_of, confirmation_wording, cut_note_wording, cut_notes_wording,
   difference_wording, direction_wording, is_cut_row, is_entry_row, is_listed, is_row_for,
-  lines_wording, note_wording, shot_wording, take_wording,
+  lines_wording, note_wording, rename_wording, shot_wording, take_wording,
 }
 
 fn place(slot: Slot) -> Text { "take {slot.take_name}, line {slot.line}: {slot.prop}" }
@@ -32,6 +32,8 @@ internal fn shot_confirmation(scene_name: Name, shot: Shot) -> Text {
 }
 
 internal fn rename_confirmation(scene_name: Name, rename: Rename, entry_count: Int) -> Text {
+  claim result == rename_wording(scene_name, rename, entry_count)
+
   noun = if entry_count == 1 { "entry" } else { "entries" }
   "renamed scene {scene_name}: {rename.old_prop} to {rename.new_prop}, {entry_count} {noun}\n"
 }

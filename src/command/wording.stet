@@ -2,6 +2,7 @@
 // code that it judges.
 import matching/holds { Hold, Name, end_of_scene }
 import matching/ranges { whole_scene }
+import matching/renames { Rename }
 import matching/routes { Cut, NotedCut }
 import matching/scenes { Change, Scene, Shot, Slot }
 import matching/spans { Note, Positions, Span, Takes }
@@ -113,6 +114,18 @@ internal spec fn shot_wording(scene_name: Name, shot: Shot) -> [u8] {
     + ": "
     + lines_wording(shot.range.first, shot.range.last)
     + "\n"
+}
+
+internal spec fn rename_wording(scene_name: Name, rename: Rename, entry_count: Int) -> [u8] {
+  "renamed scene "
+    + Str(scene_name)
+    + ": "
+    + Str(rename.old_prop)
+    + " to "
+    + Str(rename.new_prop)
+    + ", "
+    + signed_decimal(entry_count)
+    + if entry_count == 1 { " entry\n" } else { " entries\n" }
 }
 
 internal spec fn direction_wording(takes: Takes) -> [u8] {

@@ -327,6 +327,9 @@ pub fn Scene.has_take(self, take_name: Name) -> Bool {
 // Returns the takes that have an entry, in the order that they're listed.
 pub fn Scene.take_names(self) -> List<Name> {
   claim every take_name: Name { result.has(take_name) == @has_take(take_name) }
+  claim every j in 0..result.size {
+    every i in 0..j { result[i] != result[j] }
+  }
 
   logged = @tracks.filter_map((key, track) => if track.entries.is_empty() { none } else { key.0 })
   Set.of(logged).keys().sorted_by(take_name => take_order(take_name))

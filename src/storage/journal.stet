@@ -9,7 +9,7 @@ import error
 import io
 import matching/holds { Name }
 import matching/ranges { whole_scene }
-import matching/renames { Rename }
+import matching/renames { Rename, carry_out, is_rename_allowed }
 import matching/scenes {
   Change, Refusal, Scene, Shot, Slot, are_allowed, entry_after, is_shot_allowed, range_after,
 }
@@ -198,23 +198,23 @@ spec fn is_request_allowed(scene: Scene, request: Request) -> Bool {
   match request {
     :change(changes) => are_allowed(scene, changes)
     :shot(shot) => is_shot_allowed(scene, shot)
-    :rename(_) => true
+    :rename(rename) => is_rename_allowed(scene, rename)
   }
 }
 
-// The record does what was requested, and nothing else.
-spec fn is_record_for(record: Record, request: Request) -> Bool {
+// The record does what was requested of the scene, and nothing else.
+spec fn is_record_for(record: Record, scene: Scene, request: Request) -> Bool {
   match request {
     :change(changes) => record.changes == changes and record.shot is none
     :shot(shot) => record.changes.is_empty() and record.shot == shot
-    :rename(_) => record.shot is none
+    :rename(rename) => carry_out(record.changes, scene, rename) and record.shot is none
   }
 }
 
 // Returns what to save for the request, or fails if the scene refuses it.
 fn record_for(take scene: Scene, request: Request) -> Record fails Refusal {
   claim succeeds == is_request_allowed(old scene, request)
-  claim if succeeds { is_record_for(result, request) }
+  claim if succeeds { is_record_for(result, old scene, request) }
 
   match request {
     :change(changes) => {
@@ -239,7 +239,11 @@ pub fn commit(folder: Path, scene_name: Name, request: Request) -> List<Change> 
   }
 
   claim wal.BlockingLog.append.calls.size <= 1
-  claim if succeeds { wal.BlockingLog.append returned _ }
+  claim if succeeds {
+    any wal.BlockingLog.append(_, saved) returned _ {
+      bytes.try_decode<Record>(saved) is some(record) and record.changes == result
+    }
+  }
 
   // It only adds to the log, and never rewrites or removes what was confirmed before.
   claim never uses files except [files.read, wal.open_blocking, wal.BlockingLog.append]
@@ -248,7 +252,7 @@ pub fn commit(folder: Path, scene_name: Name, request: Request) -> List<Change> 
   // are those that the log will replay to once it has the record.
   claim before wal.BlockingLog.append(_, saved) {
     bytes.try_decode<Record>(saved) is some(record) and any open_log returned (_, replay) {
-      is_record_for(record, request)
+      is_record_for(record, replay.scene, request)
         and is_request_allowed(replay.scene, request)
         and every slot: Slot {
           entry_after(replay.scene.logged_at(slot), record.changes, slot)
