@@ -27,6 +27,7 @@ A prop stays where it was last logged, so the last command prints:
 | `log SCENE TAKE LINE PROP=HOLD...` | Adds entries. It won't replace one that says something else. |
 | `correct SCENE TAKE LINE PROP=HOLD...` | Replaces entries that are on that line. |
 | `retract SCENE TAKE LINE PROP` | Removes an entry, such as one on the wrong line. |
+| `rename SCENE OLD NEW` | Turns each entry for the prop OLD into one for NEW, in every take. |
 | `shot SCENE TAKE FIRST LAST` | Sets the lines that a take covers. LAST may be `end`. |
 | `show SCENE [TAKE]` | Lists the entries, and then their takes' ranges. |
 | `compare SCENE TAKE TAKE` | Lists the spans that match, and the props that differ on the other lines. |
@@ -49,6 +50,15 @@ and a note after the rows says that it wasn't checked:
 
 Lines before the first entry of any prop in either take never match.
 
+**If one prop was logged under two names, rename it.** `cuts shoot rename 12 mgu mug` counts the entries
+that `mgu` had:
+
+    renamed scene 12: mgu to mug, 2 entries
+
+If the scene already tracks `mug`, the two become one prop, and renaming it back won't part them. If both
+have an entry on the same line of a take, with different holds, the rename is refused and names that
+line. Correct or retract one of the two, and run it again.
+
 **Give a range to a take that broke off, or that started mid-scene.** Without one it covers `1-end`, and
 can match on lines that were never shot. Log one of its entries first. After `cuts shoot shot 12 1 1 6`,
 take 1 can only be logged on lines 1 to 6, and the first comparison above prints:
@@ -67,11 +77,11 @@ and then the props that were left out:
     15-20  take 2 to take 3
     note: letter is not checked from take 1 to take 2
 
-A change is confirmed once its `logged`, `corrected`, `retracted` or `shot` line is printed. If you
-didn't see that line, run the command again. A `retract` that had been saved is then refused, as its
-entry is gone. The exit code is 1 if the change was refused, there's no such scene, take or route, or a
-route's line is outside its take's range. It's 2 for a mistyped command, 3 if the record can't be read
-or written, and 4 if the output can't be written.
+A change is confirmed once its `logged`, `corrected`, `retracted`, `renamed` or `shot` line is printed.
+If you didn't see that line, run the command again. A `retract` or a `rename` that had been saved is then
+refused, as its entries are gone. The exit code is 1 if the change was refused, there's no such scene,
+take or route, or a route's line is outside its take's range. It's 2 for a mistyped command, 3 if the
+record can't be read or written, and 4 if the output can't be written.
 
 Records from before there was a `shot` command open as they did, with no ranges. But once this version
 has written to a scene, those earlier versions can't open it, so update every machine that reads it.
@@ -106,11 +116,15 @@ last entries, and with no warning. In a good copy, `show` prints the same for ea
 
 **The record**
 - A change sets or removes its own entry and no other, and `log` never alters an existing one.
+- A `rename` gives NEW each of OLD's entries, with the same take, line and hold, and leaves none under
+  OLD. NEW keeps its own entries and gains no others, and no third prop changes. It's saved in its own
+  scene's log alone, and its confirmation counts the entries that OLD had.
 - A `shot` sets its own take's range, and changes no entry and no other range. No other command changes
   a range, and none leaves an entry outside its take's range.
 - A command's changes are checked against the scene that's replayed from the log it saves to. They're
   only refused if a `log` is outside its take's range or would replace an entry that says something
-  else, a `correct` or a `retract` finds no entry, or a `shot` would leave an entry outside or is for a
+  else, a `correct` or a `retract` finds no entry, a `rename` finds no entry for OLD or finds its two
+  props with different holds on one line of a take, or a `shot` would leave an entry outside or is for a
   take with neither an entry nor a range. A command that's refused or mistyped saves no change.
 - A change is confirmed only after its scene's log has accepted it, in one record with the rest of its
   command. The tool changes its files only by opening a log and adding to it.
@@ -122,7 +136,8 @@ last entries, and with no warning. In a good copy, `show` prints the same for ea
 **The commands**
 - A command saves or reads the scene, takes, lines, props and holds that it was given. `compare` and
   `route` keep their two takes in the order that they were typed.
-- No command saves a surface that has `=` or ends in a comma.
+- No `log` or `correct` saves a surface that has `=` or ends in a comma. A `rename` keeps one that an
+  older record has.
 - `compare` has one row for each span, with its lines and either `match`, all of its differences or the
   takes that lack it, and then a line for each note. `route` has one row for each cut, and then each
   row's notes. `show` has a row for each entry that was asked for and for nothing else, and then the
@@ -141,11 +156,11 @@ The proofs stop at the log's files, at the words of the command line, and at the
 - Splitting up the command line, how a name or a hold is spelled, and that a well-formed command isn't
   taken for a mistyped one.
 - Lining up the cells of a table, that `show` is sorted and has no row or range twice, and the error
-  messages and their exit codes.
+  messages and their exit codes, including which line a refused `rename` names.
 - Which of the routes with the fewest cuts is chosen. On random scenes, it has to be the one that
   trying every route picks.
-- The tool as a whole. Generated days of logging, correcting and setting ranges, with power cuts, have
-  to print what a slow, plain model does.
+- The tool as a whole. Generated days of logging, correcting, renaming and setting ranges, with power
+  cuts, have to print what a slow, plain model does.
 - Size. With 40,000 entries in one scene, logging or comparing takes about 20 ms. Other scenes add
   nothing to that. A route through 50 takes and 5,000 entries took at most 0.3 s in the scenes tried.
 
