@@ -94,21 +94,22 @@ last entries, and with no warning. In a good copy, `show` prints the same for ea
 
 ## What's proved
 **Matching**
-- A prop is where its most recent entry in that take put it.
+- On each line of a take, a prop is where its entry on that line put it, or else its nearest earlier one.
 - A line is in a matching span exactly when both takes cover it, either has logged some prop by then,
   and each such prop is in the same place in both takes.
 - A line is unshot exactly when it's outside a take's range. Its span names each take that lacks it
   once, in the order given.
 - The spans run in order from line 1, with no gap or overlap, and each is as long as it can be.
-- Each of the other spans names all the tracked props that differ on its lines, and no others. They
-  come once each, in order of name, with their place in each take. A prop that's left out isn't named.
+- A span that differs names all the tracked props that differ on its lines, and no others, once each
+  and in order of name. A prop that's left out isn't named. The two places beside each prop, as in
+  `cup (right / left)`, are only tested.
 - Each tracked prop that's left out on a line that both takes cover has one note, and no other prop has
   any. The notes are in order of name, and each gives the first line on which either take has its prop,
   if there is one.
 
 **Routes**
 - A route's cuts lead from the first take to the second. Each row is a whole matching span of its two
-  takes, trimmed to the two lines, and so is inside both takes' ranges.
+  takes, trimmed to the lines that you asked for, and so is inside both takes' ranges.
 - Each row's lines all come after those of the row before, so any choice of lines is in order.
 - If there's a route, one is found, and none has fewer cuts.
 - A row has one note for each tracked prop that's left out on any of its lines, in order of name, and
@@ -121,40 +122,41 @@ last entries, and with no warning. In a good copy, `show` prints the same for ea
   scene's log alone, and its confirmation counts the entries that OLD had.
 - A `shot` sets its own take's range, and changes no entry and no other range. No other command changes
   a range, and none leaves an entry outside its take's range.
-- A command's changes are checked against the scene that's replayed from the log it saves to. They're
-  only refused if a `log` is outside its take's range or would replace an entry that says something
-  else, a `correct` or a `retract` finds no entry, a `rename` finds no entry for OLD or finds its two
-  props with different holds on one line of a take, or a `shot` would leave an entry outside or is for a
-  take with neither an entry nor a range. A command that's refused or mistyped saves no change.
+- A change is checked against what its scene's log holds, and is refused in just these cases:
+  - A `log` is outside its take's range, or would replace an entry that says something else.
+  - A `correct` or a `retract` finds no entry.
+  - A `rename` finds no entry for OLD, or finds OLD and NEW with different holds on one line of a take.
+  - A `shot` would leave an entry outside, or is for a take with neither an entry nor a range.
+- A command that's refused or mistyped saves no change.
 - A change is confirmed only after its scene's log has accepted it, in one record with the rest of its
   command. The tool changes its files only by opening a log and adding to it.
-- No two scenes have the same name for their logs, and a new log's name is never one that server/wal
-  keeps for a copy of another.
-- Given those records in order, replay rebuilds exactly the entries and ranges that the commands made,
-  and so every prop's state. It skips no record and no change.
+- No two scenes' logs have the same name, and a new log is never named as if it were a copy of another.
+- If the log gives back its records in order, replay rebuilds exactly the entries and ranges that the
+  commands made, and so every prop's state. It skips no record and no change.
 
 **The commands**
-- A command saves or reads the scene, takes, lines, props and holds that it was given. `compare` and
-  `route` keep their two takes in the order that they were typed.
+- A command saves or reads the scene, takes, lines, props and holds that it was given, provided that
+  each typed word is read correctly. `compare` and `route` start from the takes in the order typed.
 - No `log` or `correct` saves a surface that has `=` or ends in a comma. A `rename` keeps one that an
   older record has.
 - `compare` has one row for each span, with its lines and either `match`, all of its differences or the
   takes that lack it, and then a line for each note. `route` has one row for each cut, and then each
   row's notes. `show` has a row for each entry that was asked for and for nothing else, and then the
   range of each of their takes that has one. A confirmation names the change that was saved.
-- Once a command has been read, that's all that goes to standard output.
+- Nothing else goes to standard output, apart from the help.
 - The tool's own code doesn't panic, unless it runs out of memory or stack, and comparing and
   finding a route both end.
 
 ## What's only tested
 The proofs stop at the log's files, at the words of the command line, and at the cells of a table.
-- That the log gives back each record that it accepted, in order, and keeps other writers out. That's
-  the job of server/wal. The tests try a kill, a power cut and a failing disk at each file operation
-  of each kind of write, run commands at the same time, and replay a log from the first release.
+- Surviving a crash: that the log gives back each record that it accepted, in order. That's the job of
+  the library server/wal, as is keeping other writers out. The tests try a kill, a power cut and a
+  failing disk at each file operation of each kind of write, run commands at the same time, and replay
+  a log from the first release.
 - Finding a scene's log, or telling that it has none yet, and waiting for another writer.
 - That one scene's files don't get in the way of another's, and that a name fits in a file name.
-- Splitting up the command line, how a name or a hold is spelled, and that a well-formed command isn't
-  taken for a mistyped one.
+- Reading the typed words: splitting up the command line, that `left` is read as the left hand, which
+  spellings are the same name, and that a well-formed command isn't taken for a mistyped one.
 - Lining up the cells of a table, that `show` is sorted and has no row or range twice, and the error
   messages and their exit codes, including which line a refused `rename` names.
 - Which of the routes with the fewest cuts is chosen. On random scenes, it has to be the one that
