@@ -35,3 +35,51 @@ README.md or NOTES.md names each of these gaps, and each could hurt a user. The 
    zero-width space after it, and there the confirmation looks right.
 
 The open question in NOTES.md, on a rename whose two props clash on a line, is still the owner's.
+
+## 2027-01-07, at 6ce3deb
+**One bug found.** It needs a scene with `~` in its name, and a log from the first release.
+
+### Bug: a scene with a log under each spelling of `~` hides confirmed changes, with no warning
+Here `first` is the tool built at ac5114d, and `cuts` is today's. The `mv` is what NOTES.md advises.
+
+    first shoot log '12~' 1 1 cup=left
+    first shoot log '12~' 2 1 cup=left
+    mkdir backup; cp shoot/* backup/
+    for i in 0 1; do mv "shoot/scene-12~.$i" "shoot/scene-12%7E.$i"; done
+    cuts shoot correct '12~' 2 1 cup=right
+    cp shoot/* backup/
+    cuts backup compare '12~' 1 2
+
+- **The right answer** is `1-end  differ  cup (left / right)`, as in `shoot`, or else an error that the
+  scene has two logs. The correction was confirmed, and the backup has all of it (rules 1 and 6).
+- **The program** prints `1-end  match`, and exits with 0. README.md's check of a copy would show that
+  something's wrong. But after `cp backup/* shoot/`, `shoot` gives the false match too, and its later
+  entries go into the stale log, so that neither log has them all.
+
+It also happens with no copying. Log takes 1 and 2 of scene `12~b` with `cuts`, and then run
+`first shoot log '12~b' 3 1 cup=left`, which is confirmed. `cuts shoot show '12~b'` now lists take 3
+alone, and exits with 0. It should list every confirmed entry, or fail. In both cases, the hidden changes
+are still in the `%7E` files.
+
+### What else was tried, on the built tool
+- A second fault while recovering from a crash: a kill, an interrupt, an I/O error or a full disk at each
+  file operation of `correct`, `retract`, `shot` and `rename`, in about 2,000 runs. Each was saved whole
+  or not at all, and as its exit code said.
+- `show` paused at each system call on its log while other commands wrote, crashed and recovered, in
+  2,760 runs. It always printed a state that the scene had been in. Likewise `log` against a clashing
+  `log`, in 350 runs, where just one was ever saved.
+- A log that has moved to its `.1` file after a crash, then cut short or damaged at each byte, missing a
+  file, or paired with a file from another time. Also a torn record under the longest scene names.
+- Records written by four earlier versions, and those versions run on today's records.
+- About 30 odd folders, such as `..`, an empty name, a dangling link and one that isn't UTF-8.
+- Size. Three hard shapes of 50 takes and 5,000 entries each took under 0.3 s to route, one of them after
+  20,000 corrections. A rename in a log of 40 MB took 0.6 s. The slowest command took 3.3 s, to compare
+  4,950 props that each come in on a line of their own.
+
+### For the owner to decide
+The five gaps above still stand. This one is wider than README.md says:
+
+6. **Damage to the last confirmed record can give a false match.** README.md allows that "if a crash came
+   just after it was saved". But a crash in the next write does as well, however much later. Correct take
+   2's cup from `left` to `right`, kill the next `log` at its third `fsync`, and flip a bit in the
+   correction. `compare` prints `1-end  match`, and exits with 0. Without the kill, it reports the damage.
