@@ -823,6 +823,28 @@ test "a scene that has lost one of its files doesn't pass for an empty one" with
   })
 }
 
+fn log_the_same_cup(scene: Str) {
+  for take_name in [1, 2] { _ = cuts("log '{scene}' {take_name} 1 cup=left") }
+}
+
+fn contents(path: Str) -> List<u8> { read_file_bytes(path) else panic("there's no {path}") }
+
+fn missing_file(file: Str) -> Text {
+  "{file} is missing from shoot, so copy both of the scene's files again"
+}
+
+test "a write doesn't make a half-copied scene look whole" with scenarios {
+  with_tool(() => {
+    log_the_same_cup("12")
+    _ = cuts("correct 12 2 1 cup=right")
+    write_file("shoot/scene-12.0", contents("shoot/scene-12.0")[..140])
+    remove_file("shoot/scene-12.1")
+    for command in ["log 12 3 1 cup=left", "compare 12 1 2"] {
+      expect_failure(command, 3, missing_file("scene-12.1"))
+    }
+  })
+}
+
 test "damage to a confirmed record stops each command, and isn't written over" with scenarios {
   with_tool(() => {
     _ = cuts("log 12 1 1 cup=on:first")
