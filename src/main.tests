@@ -1,8 +1,8 @@
 // These tests run the real main on a simulated machine.
 import random
 import server/scenarios {
-  CommandResult, check_all_or_nothing, check_concurrent, power_loss, read_file_bytes, remove_file,
-  run_command, set_disk_fault, start_command, write_file,
+  CommandResult, check_all_or_nothing, check_concurrent, main_host, power_loss, read_file_bytes,
+  remove_file, run_command, set_disk_fault, start_command, write_file,
 }
 import ./model { Coverage, Edit, Model, Verb }
 
@@ -842,6 +842,76 @@ test "a write doesn't make a half-copied scene look whole" with scenarios {
     for command in ["log 12 3 1 cup=left", "compare 12 1 2"] {
       expect_failure(command, 3, missing_file("scene-12.1"))
     }
+  })
+}
+
+fn all_files() -> Map<Text, List<u8>> { main_host().edit_disk(disk => disk.files) }
+
+// Expects every kind of command on the scene to stop with this message, and to touch no file.
+fn expect_unusable(scene: Str, message: Str) {
+  before = all_files()
+  for (verb, rest) in [
+    ("show", ""),
+    ("show", "1"),
+    ("compare", "1 2"),
+    ("route", "1 1 2 5"),
+    ("log", "3 1 cup=left"),
+    ("correct", "1 1 cup=both"),
+    ("retract", "1 1 cup"),
+    ("retract", "1 1 hat"),
+    ("rename", "cup mug"),
+    ("shot", "1 1 6"),
+  ] {
+    expect_failure("{verb} '{scene}' {rest}", 3, message)
+    expect all_files() == before
+  }
+}
+
+fn move_log(from: Str, to: Str) {
+  for suffix in ["0", "1"] {
+    saved = contents("shoot/{from}.{suffix}")
+    remove_file("shoot/{from}.{suffix}")
+    write_file("shoot/{to}.{suffix}", saved)
+  }
+}
+
+// Tears the log's last record, as a crash does. The next write then moves the log to its .1 file.
+fn recover_into_second_file(scene: Str, log: Str) {
+  _ = cuts("log '{scene}' 4 1 cup=on:torn")
+  saved = contents("shoot/{log}.0")
+  write_file("shoot/{log}.0", saved[..saved.find_bytes("torn") else panic("it was logged")])
+  _ = cuts("log '{scene}' 4 1 cup=on:moved")
+  expect contents("shoot/{log}.1").contains("moved")
+}
+
+test "no command uses a scene that lacks either file, however much is left of the other"
+    with scenarios {
+  (scene, first_name, log) = each(
+    ("12", "scene-12", "scene-12"),
+    ("12~", "scene-12%7E", "scene-12%7E"),
+    ("12~", "scene-12%7E", "scene-12~"),
+  )
+  (lost, kept) = each(("0", "1"), ("1", "0"))
+  (has_recovered, size) = (each(false, true), each(1, 64, 140, 1_000_000))
+  with_tool(() => {
+    log_the_same_cup(scene)
+    move_log(first_name, log)
+    if has_recovered { recover_into_second_file(scene, log) }
+    remove_file("shoot/{log}.{lost}")
+    write_file("shoot/{log}.{kept}", contents("shoot/{log}.{kept}").first_items(size))
+    expect_unusable(scene, missing_file("{log}.{lost}"))
+    _ = cuts("log 13 1 1 cup=left")
+  })
+}
+
+test "an empty file, as a crash in a scene's first write leaves, isn't half of a log"
+    with scenarios {
+  file = each("shoot/scene-12.0", "shoot/scene-12.1")
+  with_tool(() => {
+    write_file(file, "")
+    expect_failure("show 12", 1, "nothing is logged for scene 12")
+    log_the_same_cup("12")
+    expect cuts("compare 12 1 2") == "1-end  match\n"
   })
 }
 

@@ -1,4 +1,5 @@
 import system { FakeDisk }
+import tasks
 import matching/ranges { Range }
 import matching/scenes { Action, Slot }
 
@@ -90,4 +91,36 @@ test "a commit waits about ten seconds for a locked log, and then saves nothing"
 
   expect 8s <= Clock.monotonic() - started <= 12s
   expect rival.is_ok() and load("shoot", "12").logged_at(cup) is none
+}
+
+// Commits to the scene while another writer has the log of this name, and calls `meanwhile` before
+// that one lets go. Returns whether the commit was saved.
+fn commit_after_waiting(scene_name: Name, name: Str, meanwhile: concurrent fn()) -> Bool {
+  (_, is_saved) = tasks.all(
+    () => {
+      _rival = wal.open_blocking("shoot", name, _ => true)
+      _ = tasks.sleep(2s)
+      meanwhile()
+    },
+    () => {
+      _ = tasks.sleep(1s)
+      _ = commit("shoot", scene_name, :change([
+        Change { slot: cup, action: :log(:left) },
+      ])) catch _ {
+        return false
+      }
+
+      true
+    },
+  )
+
+  is_saved
+}
+
+test "a commit that waits for a locked log doesn't replace a file that's lost meanwhile" {
+  expect commit_after_waiting("13", log_name("13"), () => {})
+
+  lost: Path = "shoot/scene-12.{each("0", "1")}"
+  expect not commit_after_waiting("12", log_name("12"), () => io.remove(lost))
+  expect not io.exists(lost)
 }
