@@ -24,6 +24,8 @@
 10. No entry lies outside its take's range.
 11. Once a rename is confirmed, no take of that scene has an entry left under the old name.
 12. A rename changes no other scene, and no prop but those two.
+13. No command answers from, or writes to, a scene that lacks one of its files.
+14. No crash, or command running at the same time, makes a scene seem to lack a file.
 
 ## Other rules
 - Scenes, takes, props and surfaces are names. Case, extra spaces and the way an accent was typed
@@ -65,6 +67,8 @@
   range. It checks all three before it says `no cut is needed`.
 - A scene's log is two files, scene-NAME.0 and scene-NAME.1, which only the user who created them can
   read. Copy both. The scene's first entry prints a notice on standard error that they were created.
+- An empty file with no partner, as a crash in a scene's first write can leave, isn't a log. The scene
+  has no entries, and can be started.
 - In those file names, each byte is written as %XX, apart from a to z, digits, `-`, `.` and `_`. A log
   that the first release named with a `~` is still used. While scene-12~.0 is there, scene 12 can't be
   started, so rename it and scene-12~.1 with `%7E` for the `~`. Ignore the error's advice to empty

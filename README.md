@@ -92,6 +92,16 @@ last entries, and with no warning. In a good copy, `show` prints the same for ea
     cuts shoot show 12 > original.txt
     cuts backup show 12 | diff original.txt -
 
+**If one of a scene's two files is missing** and the other isn't empty, every command on that scene exits
+with 3, names the missing file and changes nothing. Copy both again. If the original is gone, you can
+open what's left. Put a copy of it somewhere safe, and create an empty file under the missing name:
+
+    (umask 077; touch backup/scene-12.1)
+    cuts backup show 12
+
+Check what that lists, since the last entries and corrections may be gone, and nothing will warn you
+again. If it says that the log is damaged, the file that's left isn't enough to open the scene.
+
 ## What's proved
 **Matching**
 - On each line of a take, a prop is where its entry on that line put it, or else its nearest earlier one.

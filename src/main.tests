@@ -845,7 +845,12 @@ test "a write doesn't make a half-copied scene look whole" with scenarios {
   })
 }
 
-fn all_files() -> Map<Text, List<u8>> { main_host().edit_disk(disk => disk.files) }
+// The fake disk also keeps removed files for a while, under names that are in no folder.
+fn all_files() -> Map<Text, List<u8>> {
+  var files = main_host().edit_disk(disk => disk.files)
+  files.retain((path, _) => path.starts_with("shoot/"))
+  files
+}
 
 // Expects every kind of command on the scene to stop with this message, and to touch no file.
 fn expect_unusable(scene: Str, message: Str) {
@@ -901,6 +906,25 @@ test "no command uses a scene that lacks either file, however much is left of th
     write_file("shoot/{log}.{kept}", contents("shoot/{log}.{kept}").first_items(size))
     expect_unusable(scene, missing_file("{log}.{lost}"))
     _ = cuts("log 13 1 1 cup=left")
+  })
+}
+
+test "what's left of a scene opens beside an empty file, as README.md says" with scenarios {
+  has_recovered = each(false, true)
+  (spare, in_use) = if has_recovered { ("0", "1") } else { ("1", "0") }
+  with_tool(() => {
+    log_the_same_cup("12")
+    if has_recovered { recover_into_second_file("12", "scene-12") }
+    before = cuts("show 12")
+    write_file("shoot/scene-12.{spare}", "")
+    expect cuts("show 12") == before
+
+    _ = cuts("correct 12 2 1 cup=right")
+    expect cuts("compare 12 1 2") == "1-end  differ  cup (left / right)\n"
+
+    // If the file that was lost had the records, the scene doesn't pass for an empty one.
+    write_file("shoot/scene-12.{in_use}", "")
+    expect run_command("shoot log 12 3 1 cup=left").exit_code == 3
   })
 }
 

@@ -12,7 +12,7 @@ import matching/routes
 import matching/scenes { Action, Change, Refusal, Scene, Shot, Slot }
 import matching/spans { Takes }
 import server/wal
-import storage/journal { Request }
+import storage/journal { BadLog, Request }
 import ./operands { BadOperand }
 import ./reports
 import ./wording { confirmation_wording, rename_wording, shot_wording }
@@ -328,6 +328,7 @@ pub fn run(folder: Path, command: Command) -> u8 {
           "a scene's name is too long for a file name. Use a shorter one, such as its number",
         )
       }
+      BadLog(problem) => report(3, reports.bad_log(folder.display(), problem))
       error.Error(e) if e.had_no_effect() => report(3, e.operator_message())
       error.Error(e) => report(3, "{e.operator_message()}. It may have been saved, so run it again")
     }

@@ -6,6 +6,7 @@ import matching/renames { Rename }
 import matching/routes { Cut, NotedCut }
 import matching/scenes { Action, Change, Refusal, Scene, Shot, Slot }
 import matching/spans { Comparison, Note, Positions, Span, Takes }
+import storage/journal { BadLog }
 import ./wording {
   are_entries_of, are_shots_of, confirmation_wording, cut_note_wording, cut_notes_wording,
   difference_wording, direction_wording, is_cut_row, is_entry_row, is_listed, is_row_for,
@@ -55,6 +56,13 @@ internal fn refusal(reason: Refusal) -> Text {
       "{place(slot)} is {hold.text()}, but {other} is {other_hold.text()}. "
         + "Correct or retract one of them first"
     }
+  }
+}
+
+internal fn bad_log(folder: Str, problem: BadLog) -> Text {
+  match problem {
+    :missing_file(file) =>
+      "{file} is missing from {folder}, so copy both of the scene's files again"
   }
 }
 

@@ -87,12 +87,30 @@ pub proof fn no_log_passes_for_a_copy(one: Name, other: Name) {
   claim log_name(one) != log_name(other) + "~"
 }
 
+// Why a scene's log can't be used.
+pub type BadLog = missing_file(file: Text)
+
+fn files_of(name: Str) -> [Text; 2] { ["{name}.0", "{name}.1"] }
+
+// Returns none if the file is missing.
+fn size_of(folder: Path, file: Str) -> Int? {
+  found = io.stat("{folder}/{file}") catch e { fail e.error() }
+  found?.size
+}
+
+fn has_data(folder: Path, file: Str) -> Bool { size_of(folder, file) is some(size) and size > 0 }
+
 // Returns whether either of the log's two files has anything in it.
-fn has_files(folder: Path, name: Str) -> Bool {
-  ["0", "1"].any(suffix => {
-    found = io.stat("{folder}/{name}.{suffix}") catch e { fail e.error() }
-    found is some(file) and file.size > 0
-  })
+fn has_files(folder: Path, name: Str) -> Bool { files_of(name).any(file => has_data(folder, file)) }
+
+// Fails if the log has lost one of its files, which server/wal would replace with an empty one.
+fn check_both_files(folder: Path, name: Str) {
+  [first, second] = files_of(name)
+  for (file, other) in [(first, second), (second, first)] {
+    // server/wal creates both files before it writes to either, and never removes one. So look for
+    // the data first, or a log that's being created could seem to lack a file.
+    if has_data(folder, other) and size_of(folder, file) is none { fail BadLog.missing_file(file) }
+  }
 }
 
 // A file's name can have 255 bytes, and server/wal can't start a log unless NAME~.0 fits.
@@ -104,24 +122,26 @@ pub data SceneNameTooLong {}
 fn find_log(folder: Path, scene_name: Name) -> Text {
   claim if succeeds { is_log_of(result, scene_name) }
   claim if succeeds and result != log_name(scene_name) { has_files(folder, result) returned true }
+  claim if succeeds { check_both_files(folder, result) returned _ }
 
   old_name = old_log_name(scene_name)
-  if old_name.size <= max_log_name_size and has_files(folder, old_name) { return old_name }
-
-  name = log_name(scene_name)
+  has_old_log = old_name.size <= max_log_name_size and has_files(folder, old_name)
+  name = if has_old_log { old_name } else { log_name(scene_name) }
   if name.size > max_log_name_size { fail SceneNameTooLong {} }
+
+  check_both_files(folder, name)
   name
 }
 
 // Another command has the log for only a moment, so this tries again for about ten seconds.
-fn when_free<T>(attempt: fn() -> T fails error.Error) -> T fails error.Error {
-  backoff.retry(
-    attempt,
-    e => e.cause is :busy,
-    max_attempts: 140,
-    first_delay: 2ms,
-    max_delay: 100ms,
-  )
+fn when_free<T, E>(attempt: fn() -> T fails error.Error | E) -> T fails error.Error | E {
+  var retries = backoff.Backoff.new(max_attempts: 140, first_delay: 2ms, max_delay: 100ms)
+  loop {
+    return attempt() catch error.Error(e) {
+      if e.cause is :busy and retries.wait() { continue }
+      fail e
+    }
+  }
 }
 
 // The replay has every record that was added, and nothing else.
@@ -235,7 +255,7 @@ pub fn commit(folder: Path, scene_name: Name, request: Request) -> List<Change> 
   // What's saved is this request, as one record, in this scene's log.
   claim never uses wal.open_blocking except [open_log]
   claim before open_log(from, name) {
-    from == folder and find_log(folder, scene_name) returned name
+    from == folder and last find_log(folder, scene_name) returned name
   }
 
   claim wal.BlockingLog.append.calls.size <= 1
@@ -269,10 +289,10 @@ pub fn commit(folder: Path, scene_name: Name, request: Request) -> List<Change> 
   }
 
   // Opening a log creates it, which a command that will be refused shouldn't do.
-  name = find_log(folder, scene_name)
-  if not has_files(folder, name) { _ = record_for(Scene.new(), request) }
+  if not has_files(folder, find_log(folder, scene_name)) { _ = record_for(Scene.new(), request) }
 
-  var (log, replay) = when_free(() => open_log(folder, name))
+  // Each attempt finds the log again, since its files may have changed during the wait.
+  var (log, replay) = when_free(() => open_log(folder, find_log(folder, scene_name)))
   spec before = replay
   record = record_for(replay.scene, request)
   prove every slot: Slot {
