@@ -998,6 +998,25 @@ test "a log that the first release named with a tilde keeps that name" with scen
   })
 }
 
+fn two_logs(old_log: Str, log: Str) -> Text {
+  "the scene has two logs in shoot, so move one out of the folder: "
+    + "either {old_log}.0 and {old_log}.1, or {log}.0 and {log}.1"
+}
+
+test "a log from the first release doesn't hide a correction in the scene's other log"
+    with scenarios {
+  with_tool(() => {
+    log_the_same_cup("12~")
+    for suffix in ["0", "1"] {
+      write_file("shoot/backup.{suffix}", contents("shoot/scene-12%7E.{suffix}"))
+    }
+
+    _ = cuts("correct '12~' 2 1 cup=right")
+    move_log("backup", "scene-12~")
+    expect_failure("compare '12~' 1 2", 3, two_logs("scene-12~", "scene-12%7E"))
+  })
+}
+
 // This was written while a surface could still have = or end in a comma, so it can't be made again.
 const run_on_surfaces_0: [u8] = embed "golden/run_on_surfaces.0"
 const run_on_surfaces_1: [u8] = embed "golden/run_on_surfaces.1"
