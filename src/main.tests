@@ -1017,6 +1017,45 @@ test "a log from the first release doesn't hide a correction in the scene's othe
   })
 }
 
+// Which of a log's files are in the folder.
+table Copied | suffixes: List<Text> {
+  both       | ["0", "1"]
+  first      | ["0"]
+  second     | ["1"]
+}
+
+test "no command uses a scene that has any part of a log under each spelling" with scenarios {
+  (scene, old_log, log) =
+    each(("12~", "scene-12~", "scene-12%7E"), ("~1/2~", "scene-~1%2F2~", "scene-%7E1%2F2%7E"))
+  (old_files, files) = (each(Copied.all), each(Copied.all))
+  with_tool(() => {
+    for (name, copied) in [(old_log, old_files), (log, files)] {
+      for suffix in copied.suffixes {
+        write_file(
+          "shoot/{name}.{suffix}",
+          if suffix == "0" { first_release_0 } else { first_release_1 },
+        )
+      }
+    }
+
+    expect_unusable(scene, two_logs(old_log, log))
+    _ = cuts("log 13 1 1 cup=left")
+  })
+}
+
+test "a log under either spelling works, even if a crash left empty files under the other"
+    with scenarios {
+  (used, unused) = each(("scene-12~", "scene-12%7E"), ("scene-12%7E", "scene-12~"))
+  with_tool(() => {
+    log_the_same_cup("12~")
+    move_log("scene-12%7E", used)
+    for suffix in ["0", "1"] { write_file("shoot/{unused}.{suffix}", "") }
+    _ = cuts("correct '12~' 2 1 cup=right")
+    expect cuts("compare '12~' 1 2") == "1-end  differ  cup (left / right)\n"
+    expect contents("shoot/{unused}.0").is_empty()
+  })
+}
+
 // This was written while a surface could still have = or end in a comma, so it can't be made again.
 const run_on_surfaces_0: [u8] = embed "golden/run_on_surfaces.0"
 const run_on_surfaces_1: [u8] = embed "golden/run_on_surfaces.1"

@@ -124,6 +124,13 @@ fn find_log(folder: Path, scene_name: Name) -> Text {
   claim if succeeds and result != log_name(scene_name) { has_files(folder, result) returned true }
   claim if succeeds { check_both_files(folder, result) returned _ }
 
+  // No other log that the scene could have holds anything, so no change is hidden in one.
+  claim every other in [log_name(scene_name), old_log_name(scene_name)] {
+    if succeeds and other != result and other.size <= max_log_name_size {
+      has_files(folder, other) returned false
+    }
+  }
+
   old_name = old_log_name(scene_name)
   has_old_log = old_name.size <= max_log_name_size and has_files(folder, old_name)
   name = if has_old_log { old_name } else { log_name(scene_name) }

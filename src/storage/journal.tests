@@ -124,3 +124,9 @@ test "a commit that waits for a locked log doesn't replace a file that's lost me
   expect not commit_after_waiting("12", log_name("12"), () => io.remove(lost))
   expect not io.exists(lost)
 }
+
+test "a commit that waits for a locked log saves nothing if the scene gains another meanwhile" {
+  expect not commit_after_waiting("12~", log_name("12~"), () => {
+    _ = wal.open_blocking("shoot", old_log_name("12~"), _ => true)
+  })
+}
