@@ -24,7 +24,7 @@
 10. No entry lies outside its take's range.
 11. Once a rename is confirmed, no take of that scene has an entry left under the old name.
 12. A rename changes no other scene, and no prop but those two.
-13. No command answers from, or writes to, a scene that lacks one of its files.
+13. No command answers from, or writes to, a scene that has two logs or lacks one of its files.
 14. No crash, or command running at the same time, makes a scene seem to lack a file.
 
 ## Other rules
@@ -71,8 +71,10 @@
   has no entries, and can be started.
 - In those file names, each byte is written as %XX, apart from a to z, digits, `-`, `.` and `_`. A log
   that the first release named with a `~` is still used. While scene-12~.0 is there, scene 12 can't be
-  started, so rename it and scene-12~.1 with `%7E` for the `~`. Ignore the error's advice to empty
-  the folder.
+  started, so rename it and scene-12~.1 with `%7E` for the `~`, unless those names are taken. Ignore
+  the error's advice to empty the folder.
+- A scene has a log under a spelling if either of those two files has anything in it. If it has two
+  logs, and one of them lacks a file too, the message is the one about two logs.
 - Corrected and retracted entries, and a renamed prop's old name, stay in the log's files, though no
   command shows them.
 - A write waits about ten seconds for another write to the same scene, and then exits with 3.

@@ -102,6 +102,11 @@ open what's left. Put a copy of it somewhere safe, and create an empty file unde
 Check what that lists, since the last entries and corrections may be gone, and nothing will warn you
 again. If it says that the log is damaged, the file that's left isn't enough to open the scene.
 
+**A scene with `~` in its name can end up with two logs,** since the first release named its files as in
+scene-12~.0, and later ones as in scene-12%7E.0. Every command on that scene then exits with 3, names
+both logs and changes nothing. Move one log's two files out of the folder, and keep them. Each log may
+have changes that the other lacks, so run `show` in both folders before you choose.
+
 ## What's proved
 **Matching**
 - On each line of a take, a prop is where its entry on that line put it, or else its nearest earlier one.

@@ -59,10 +59,16 @@ internal fn refusal(reason: Refusal) -> Text {
   }
 }
 
+fn log_files(name: Str) -> Text { journal.files_of(name).join(" and ") }
+
 internal fn bad_log(folder: Str, problem: BadLog) -> Text {
   match problem {
     :missing_file(file) =>
       "{file} is missing from {folder}, so copy both of the scene's files again"
+    :two_logs(old_name, new_name) => {
+      "the scene has two logs in {folder}, so move one out of the folder: "
+        + "either {log_files(old_name)}, or {log_files(new_name)}"
+    }
   }
 }
 

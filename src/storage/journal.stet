@@ -88,9 +88,9 @@ pub proof fn no_log_passes_for_a_copy(one: Name, other: Name) {
 }
 
 // Why a scene's log can't be used.
-pub type BadLog = missing_file(file: Text)
+pub type BadLog = missing_file(file: Text) | two_logs(old_name: Text, new_name: Text)
 
-fn files_of(name: Str) -> [Text; 2] { ["{name}.0", "{name}.1"] }
+pub fn files_of(name: Str) -> [Text; 2] { ["{name}.0", "{name}.1"] }
 
 // Returns none if the file is missing.
 fn size_of(folder: Path, file: Str) -> Int? {
@@ -118,6 +118,10 @@ const max_log_name_size = 252
 
 pub data SceneNameTooLong {}
 
+fn has_log(folder: Path, name: Str) -> Bool {
+  name.size <= max_log_name_size and has_files(folder, name)
+}
+
 // Returns the name of the scene's log, or the name that it will get. A log keeps the one it has.
 fn find_log(folder: Path, scene_name: Name) -> Text {
   claim if succeeds { is_log_of(result, scene_name) }
@@ -131,9 +135,11 @@ fn find_log(folder: Path, scene_name: Name) -> Text {
     }
   }
 
-  old_name = old_log_name(scene_name)
-  has_old_log = old_name.size <= max_log_name_size and has_files(folder, old_name)
-  name = if has_old_log { old_name } else { log_name(scene_name) }
+  (old_name, new_name) = (old_log_name(scene_name), log_name(scene_name))
+  has_old_log = old_name != new_name and has_log(folder, old_name)
+  if has_old_log and has_log(folder, new_name) { fail BadLog.two_logs(old_name, new_name) }
+
+  name = if has_old_log { old_name } else { new_name }
   if name.size > max_log_name_size { fail SceneNameTooLong {} }
 
   check_both_files(folder, name)
