@@ -179,6 +179,19 @@ test "any other comma is part of a surface's name" with scenarios {
   })
 }
 
+fn invisible(kind: Str, code: Str) -> Text {
+  "a {kind}'s name can't have the invisible character {code}. Type the name again, without pasting"
+}
+
+test "a zero-width space doesn't send an entry to another take" with scenarios {
+  with_tool(() => {
+    log_the_same_cup("12")
+    before = cuts("show 12")
+    expect_failure("log 12 2\u{200b} 5 cup=right", 2, invisible("take", "U+200B"))
+    expect cuts("show 12") == before
+  })
+}
+
 test "the latest correction wins, and a retracted entry is gone" with scenarios {
   with_tool(() => {
     _ = cuts("log 12 1 3 cup=left key=left")
