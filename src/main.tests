@@ -192,6 +192,42 @@ test "a zero-width space doesn't send an entry to another take" with scenarios {
   })
 }
 
+const invisible_characters: List<(Text, Text)> = [
+  ("\u{ad}", "U+00AD"),
+  ("\u{200b}", "U+200B"),
+  ("\u{2060}", "U+2060"),
+  ("\u{feff}", "U+FEFF"),
+]
+
+test "no command brings in a name with one of the four invisible characters" with scenarios {
+  (character, code) = each(invisible_characters)
+  name = each("*cup", "c*up", "Caf\u{e9}*", "*", " * ").replace("*", character)
+  with_tool(() => {
+    _ = cuts("log 12 1 1 cup=left key=left")
+    before = all_files()
+    for (command, kind) in [
+      ("log '{name}' 1 2 cup=left", "scene"),
+      ("log 12 '{name}' 2 cup=left", "take"),
+      ("log 12 1 2 key=left '{name}=left'", "prop"),
+      ("log 12 1 2 key=left 'cup=on:{name}'", "surface"),
+      ("correct 12 1 1 key=both 'cup=on:{name}'", "surface"),
+      ("rename 12 cup '{name}'", "prop"),
+    ] {
+      expect_failure(command, 2, invisible(kind, code))
+      expect all_files() == before
+    }
+  })
+}
+
+test "other invisible characters are part of a name" with scenarios {
+  name = "a{each("\u{200c}", "\u{200d}", "\u{2061}", "\u{fe0f}")}b"
+  with_tool(() => {
+    expect cuts("log {name} {name} 1 {name}=on:{name}")
+      == "logged scene {name}, take {name}, line 1: {name}=on:{name}\n"
+    expect_failure("show ab", 1, "nothing is logged for scene ab")
+  })
+}
+
 test "the latest correction wins, and a retracted entry is gone" with scenarios {
   with_tool(() => {
     _ = cuts("log 12 1 3 cup=left key=left")
@@ -1107,6 +1143,33 @@ test "a rename keeps a surface that can no longer be typed" with scenarios {
     before = cuts("show 12")
     expect cuts("rename 12 hat cap") == "renamed scene 12: hat to cap, 4 entries\n"
     expect cuts("show 12") == before.replace("hat", "cap")
+  })
+}
+
+// This was written while any invisible character could be logged, so it can't be made again.
+const invisible_names_0: [u8] = embed "golden/invisible_names.0"
+const invisible_names_1: [u8] = embed "golden/invisible_names.1"
+
+test "a name that can no longer be logged is still found and put right" with scenarios {
+  (scene, log) = each(("12", "scene-12"), ("12\u{200b}", "scene-12%E2%80%8B"))
+  with_tool(() => {
+    write_file("shoot/{log}.0", invisible_names_0)
+    write_file("shoot/{log}.1", invisible_names_1)
+    stray = "2\u{200b}"
+    expect cuts("show {scene} {stray}").lines()[1].words().list() == [stray, "5", "cup", "right"]
+    expect cuts("compare {scene} {stray} {stray}").contains("5-end  match")
+    expect cuts("route {scene} {stray} 5 {stray} 6") == "no cut is needed\n"
+    _ = cuts("shot {scene} {stray} 5 6")
+    _ = cuts("correct {scene} {stray} 5 cup=both")
+    _ = cuts("retract {scene} {stray} 5 cup")
+    _ = cuts("correct {scene} 1 7 cup\u{2060}=on:bar")
+    _ = cuts("retract {scene} 1 7 cup\u{2060}")
+    _ = cuts("rename {scene} \u{feff}cup cup")
+    _ = cuts("rename {scene} hat cap")
+    expect cuts("compare {scene} 1 2").starts_with("1-4    differ  cap (on:desk / on:de\u{ad}sk)\n")
+
+    _ = cuts("correct {scene} 2 1 cap=on:desk")
+    expect cuts("compare {scene} 1 2") == "1-4    match\n5-end  differ  cup (right / left)\n"
   })
 }
 

@@ -91,6 +91,19 @@ spec fn asks_for(command: Command, scene_name: Name, request: Request) -> Bool {
   }
 }
 
+spec fn hides_nothing(name: Name) -> Bool {
+  ["\u{ad}", "\u{200b}", "\u{2060}", "\u{feff}"].all(hidden => not Str(name).contains(hidden))
+}
+
+// A correction or a retraction needs an entry that's there, so only a surface can be new in one.
+spec fn adds_no_hidden_name(scene_name: Name, change: Change) -> Bool {
+  (if change.action is :log(_) {
+    hides_nothing(scene_name)
+      and hides_nothing(change.slot.take_name)
+      and hides_nothing(change.slot.prop)
+  }) and if change.action is :log(:on(surface)) | :correct(:on(surface)) { hides_nothing(surface) }
+}
+
 fn changes_at(
   take_name: Str,
   line: Line,
@@ -190,6 +203,15 @@ fn execute(folder: Path, command: Command) -> Text {
           not Str(surface).has('=') and not Str(surface).ends_with(",")
         }
       }
+    }
+  }
+
+  // No entry is added under a name that only looks like another, or is moved to one.
+  claim before journal.commit(_, scene_name, request) {
+    match request {
+      :change(changes) => every change in changes { adds_no_hidden_name(scene_name, change) }
+      :rename(rename) => hides_nothing(rename.new_prop)
+      :shot(_) => true
     }
   }
 
