@@ -31,7 +31,10 @@
 - Scenes, takes, props and surfaces are names. Case, extra spaces and the way an accent was typed
   don't count, and names are printed in lower case. `3` and `03` are different takes. Case follows
   Unicode's general rules, so `ß` is `ss`, and the Turkish `ı` isn't `I`. Every other character
-  counts, even an invisible one such as a zero-width space.
+  counts.
+- A scene or a take that already has U+00AD, U+200B, U+2060 or U+FEFF in its name takes no more `log`
+  commands, not even one that repeats an entry. To move its entries, log them again under a name
+  without that character, and retract them under the old one.
 - A name can't be blank or have control characters, and a prop's can't have `=`.
 - A surface that has `=` or ends in a comma is only refused when it's typed, and spaces after that
   comma don't count. A record that already has one still shows and compares it, and the entry can be

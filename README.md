@@ -40,6 +40,12 @@ or ends in a comma is a mistyped command, but other commas are fine, as in `'hat
 logs a prop named `,key`, and leaves the key where it was. `hat=on:desk; key=right` puts the hat on
 `desk;`, and a comma that isn't ASCII, such as `，`, does likewise.
 
+**Four invisible characters are caught:** U+00AD, U+200B, U+2060 and U+FEFF, which can come in with
+pasted text. A name that has one is a mistyped command anywhere in `log`, as a surface in `correct`, and
+as NEW in `rename`, and the message gives its code. Elsewhere such a name is read as it's typed, so that
+old entries can be found and put right. **Other invisible characters still count,** so a name that has
+one is another scene, take, prop or surface, though its confirmation looks right.
+
 A prop is tracked if any take of the scene has an entry for it. One that just one of the two takes has
 logged by a line differs there. One that neither has logged yet is left out, so it doesn't stop a match,
 and a note after the rows says that it wasn't checked:
@@ -154,6 +160,8 @@ have changes that the other lacks, so run `show` in both folders before you choo
   each typed word is read correctly. `compare` and `route` start from the takes in the order typed.
 - No `log` or `correct` saves a surface that has `=` or ends in a comma. A `rename` keeps one that an
   older record has.
+- No `log` saves a name that has one of the four invisible characters, no `correct` saves such a
+  surface, and no `rename` has such a NEW.
 - `compare` has one row for each span, with its lines and either `match`, all of its differences or the
   takes that lack it, and then a line for each note. `route` has one row for each cut, and then each
   row's notes. `show` has a row for each entry that was asked for and for nothing else, and then the

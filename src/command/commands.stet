@@ -13,7 +13,7 @@ import matching/scenes { Action, Change, Refusal, Scene, Shot, Slot }
 import matching/spans { Takes }
 import server/wal
 import storage/journal { BadLog, Request }
-import ./operands { BadOperand }
+import ./operands { BadOperand, adds_no_hidden_name, hides_nothing }
 import ./reports
 import ./wording { confirmation_wording, rename_wording, shot_wording }
 
@@ -91,19 +91,6 @@ spec fn asks_for(command: Command, scene_name: Name, request: Request) -> Bool {
   }
 }
 
-spec fn hides_nothing(name: Name) -> Bool {
-  ["\u{ad}", "\u{200b}", "\u{2060}", "\u{feff}"].all(hidden => not Str(name).contains(hidden))
-}
-
-// A correction or a retraction needs an entry that's there, so only a surface can be new in one.
-spec fn adds_no_hidden_name(scene_name: Name, change: Change) -> Bool {
-  (if change.action is :log(_) {
-    hides_nothing(scene_name)
-      and hides_nothing(change.slot.take_name)
-      and hides_nothing(change.slot.prop)
-  }) and if change.action is :log(:on(surface)) | :correct(:on(surface)) { hides_nothing(surface) }
-}
-
 fn changes_at(
   take_name: Str,
   line: Line,
@@ -123,6 +110,7 @@ fn save(folder: Path, scene: Str, changes: [Change]) -> Text {
   }
 
   scene_name = operands.name("scene", scene)
+  operands.check_new_names(scene_name, changes)
   _ = journal.commit(folder, scene_name, :change(changes))
   changes.map(change => reports.confirmation(scene_name, change)).join("")
 }
