@@ -578,6 +578,23 @@ test "a rename that would overwrite an entry is refused whole, until the two agr
   })
 }
 
+test "a rename that merges two props says so, and lists the old one's entries" with scenarios {
+  with_tool(() => {
+    expect cuts("log 12 10 2 cap=right cup=right")
+      == "logged scene 12, take 10, line 2: cap=right\nlogged scene 12, take 10, line 2: cup=right\n"
+    expect cuts("log 12 9 4 cap=on:desk") == "logged scene 12, take 9, line 4: cap=on:desk\n"
+    expect_failure("log 12 9\u{200b} 5 cap=left", 2, invisible("take", "U+200B"))
+    expect cuts("rename 12 cap cup") == """
+      renamed scene 12: cap to cup, 2 entries
+      note: cup was already tracked, so the two are now one prop
+      note: take 9, line 4 was cap=on:desk
+      note: take 10, line 2 was cap=right and cup=right
+
+      """
+    expect cuts("rename 12 cup mug") == "renamed scene 12: cup to mug, 2 entries\n"
+  })
+}
+
 test "a rename that's mistyped, or is for an unknown scene, changes nothing" with scenarios {
   with_tool(() => {
     _ = cuts("log 12 1 1 cup=left")
