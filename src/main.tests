@@ -520,7 +520,13 @@ test "a mistyped prop is renamed in every take, and a surface of that name isn't
     _ = cuts("log 12 1 1 mug=left key=on:mgu")
     _ = cuts("log 12 1 5 mgu=right")
     _ = cuts("log 12 2 1 mgu=left key=on:mgu")
-    expect cuts("rename 12 MGU mug") == "renamed scene 12: mgu to mug, 2 entries\n"
+    expect cuts("rename 12 MGU mug") == """
+      renamed scene 12: mgu to mug, 2 entries
+      note: mug was already tracked, so the two are now one prop
+      note: take 1, line 5 was mgu=right
+      note: take 2, line 1 was mgu=left
+
+      """
     expect cuts("compare 12 1 2") == "1-4    match\n5-end  differ  mug (right / left)\n"
     expect cuts("route 12 1 1 2 9") == "1-4  take 1 to take 2\n"
     expect_failure(
@@ -572,7 +578,13 @@ test "a rename that would overwrite an entry is refused whole, until the two agr
     expect cuts("show 12") == before
 
     _ = cuts("correct 12 2 5 mug=right")
-    expect cuts("rename 12 mgu mug") == "renamed scene 12: mgu to mug, 2 entries\n"
+    expect cuts("rename 12 mgu mug") == """
+      renamed scene 12: mgu to mug, 2 entries
+      note: mug was already tracked, so the two are now one prop
+      note: take 1, line 1 was mgu=both
+      note: take 2, line 5 was mgu=right and mug=right
+
+      """
     expect cuts("show 12")
       == "take  line  prop  hold\n1     1     mug   both\n2     5     mug   right\n"
   })
@@ -877,6 +889,45 @@ test "a day of logging and correcting agrees with the model" (seed: u64) with sc
     }
 
     check_entries(record)
+  })
+}
+
+// Undoes a rename of cap to cup, as README.md says to, from nothing but what it printed.
+fn undo_rename(printed: Str) {
+  if printed.lines().size == 1 {
+    _ = cuts("rename 12 cup cap")
+    return
+  }
+
+  for note in printed.lines()[2..] {
+    (take_name, some(rest)) =
+      note.trim_prefix("note: take ").cut_text(", line ") else panic("{note}")
+    (line, some(entries)) = rest.cut_text(" was ") else panic("{note}")
+    (caps, cups) = entries.cut_text(" and ")
+    _ = cuts("log 12 '{take_name}' {line} '{caps}'")
+    if cups is none { _ = cuts("retract 12 '{take_name}' {line} cup") }
+  }
+}
+
+// Which of the two props have an entry on a line. They agree there, or the rename would be refused.
+type Logged = cap | cup | both | cup_retracted
+type Places = List<(FewTakes, FewLines, Logged, FewHolds)> where it.size <= 12
+
+test "what a rename prints is enough to put both props back as they were" (places: Places)
+    with scenarios {
+  with_tool(() => {
+    _ = cuts("log 12 2 5 cap=left key=left")
+    by_place = Map.of(places, ((in_take, line, logged, hold)) => ((in_take, line), (logged, hold)))
+    for (in_take, line), (logged, hold) in by_place {
+      place = "12 '{in_take.text}' {line.number}"
+      if logged is :cap | :both { _ = cuts("log {place} 'cap={hold.text}'") }
+      if logged is not :cap { _ = cuts("log {place} 'cup={hold.text}'") }
+      if logged is :cup_retracted { _ = cuts("retract {place} cup") }
+    }
+
+    before = cuts("show 12")
+    undo_rename(cuts("rename 12 cap cup"))
+    expect cuts("show 12") == before
   })
 }
 

@@ -77,7 +77,32 @@ pub fn Model.shoot(edit self, scene: Text, take_name: Text, range: Coverage) -> 
   ["shot scene {scene}, take {take_name}: {range.text()}"]
 }
 
-// Returns the line that confirms `rename`, or none if it's refused.
+fn in_listed_order(entries: [Entry]) -> List<Entry> {
+  entries.sorted_by(
+    entry => (entry.take_name.size, entry.take_name[..], entry.line, entry.prop[..])
+  )
+}
+
+// Returns what a rename notes, given the entries from before it.
+fn merge_notes(in_scene: [Entry], from: Text, to: Text) -> List<Text> {
+  if in_scene.all(entry => entry.prop != to) { return [] }
+
+  var notes: List<Text> = ["note: {to} was already tracked, so the two are now one prop"]
+  for entry in in_listed_order(in_scene.filter(entry => entry.prop == from)) {
+    var note = "note: take {entry.take_name}, line {entry.line} was {from}={entry.hold}"
+    for other in in_scene {
+      if (other.take_name, other.line, other.prop) == (entry.take_name, entry.line, to) {
+        note.add(" and {to}={other.hold}")
+      }
+    }
+
+    notes.push(note)
+  }
+
+  notes
+}
+
+// Returns the line that confirms `rename` and its notes, or none if it's refused.
 pub fn Model.rename(edit self, scene: Text, from: Text, to: Text) -> List<Text>? {
   count = @entries.count(entry => entry.scene == scene and entry.prop == from)
   if count == 0 { return none }
@@ -92,15 +117,16 @@ pub fn Model.rename(edit self, scene: Text, from: Text, to: Text) -> List<Text>?
   places = Set.of(renamed.map(entry => (entry.scene, entry.take_name, entry.line, entry.prop)))
   if places.size < renamed.size { return none }
 
+  notes = merge_notes(@in_scene(scene), from, to)
   @entries = renamed
-  ["renamed scene {scene}: {from} to {to}, {count.with_noun("entry", "entries")}"]
+  ["renamed scene {scene}: {from} to {to}, {count.with_noun("entry", "entries")}"] + notes
 }
 
 // Returns the rows of `show`, with one space between cells, or none if there's nothing to show.
 pub fn Model.show(self, scene: Str, only_take: Str?) -> List<Text>? {
-  found = @entries
-    .filter(entry => entry.scene == scene and (only_take is none or only_take == entry.take_name))
-    .sorted_by(entry => (entry.take_name.size, entry.take_name[..], entry.line, entry.prop[..]))
+  found = in_listed_order(
+    @in_scene(scene).filter(entry => only_take is none or only_take == entry.take_name)
+  )
   if found.is_empty() { return none }
 
   var rows: List<Text> = ["take line prop hold"]

@@ -12,5 +12,13 @@ for line in $(seq 20); do
 done > /dev/null
 
 "$PROGRAM" shoot show 1 | sed s/mgu/mug/ > expected
-test "$("$PROGRAM" shoot rename 1 mgu mug)" = "renamed scene 1: mgu to mug, 100 entries"
+{
+  echo "renamed scene 1: mgu to mug, 100 entries"
+  echo "note: mug was already tracked, so the two are now one prop"
+  for take in $(seq 10); do
+    for line in $(seq 2 2 20); do echo "note: take $take, line $line was mgu=on:shelf $line"; done
+  done
+} > confirmation
+"$PROGRAM" shoot rename 1 mgu mug > printed
+diff confirmation printed
 "$PROGRAM" shoot show 1 | diff expected -
