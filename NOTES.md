@@ -1,10 +1,11 @@
 # Notes
 
 ## Open questions
-- What should `rename` do where OLD and NEW both have an entry on one line of one take, with different
-  holds? The ticket says that each of OLD's entries becomes NEW's, but a line has room for only one, so
-  the other would be lost, against rule 5. For now the whole rename is refused, until one of the two is
-  corrected or retracted.
+- Should there be a way to log a name that an older record has, but that `log` now refuses? A merge's
+  notes can give an entry whose scene, take, prop or surface has one of the four invisible characters, or
+  whose surface has `=` or ends in a comma. The notes say exactly what it was, as rule 15 asks, but it can
+  only be logged again under names that `log` takes. For now such a merge goes ahead, since merging is how
+  a prop with an invisible character is put right.
 
 ## Rules that must always hold
 1. If I'm told that a span matches, then on each of its lines every tracked prop is in the same place
@@ -26,6 +27,7 @@
 12. A rename changes no other scene, and no prop but those two.
 13. No command answers from, or writes to, a scene that has two logs or lacks one of its files.
 14. No crash, or command running at the same time, makes a scene seem to lack a file.
+15. What a merging rename prints is enough to put both props back as they were.
 
 ## Other rules
 - Scenes, takes, props and surfaces are names. Case, extra spaces and the way an accent was typed

@@ -61,9 +61,19 @@ that `mgu` had:
 
     renamed scene 12: mgu to mug, 2 entries
 
-If the scene already tracks `mug`, the two become one prop, and renaming it back won't part them. If both
-have an entry on the same line of a take, with different holds, the rename is refused and names that
-line. Correct or retract one of the two, and run it again.
+If the scene already tracks `mug`, the two become one prop, and renaming it back won't part them. So notes
+follow, with each entry that `mgu` had, in `show`'s order, and any that `mug` had on the same line:
+
+    note: mug was already tracked, so the two are now one prop
+    note: take 1, line 4 was mgu=left
+    note: take 2, line 1 was mgu=left and mug=left
+
+To part them, `log` each of those `mgu` entries again, and `retract` `mug` on each line whose note doesn't
+name it. Keep the notes, since they're printed only once. If an older record has a name that `log` now
+refuses, that entry has to be logged without the character at fault.
+
+If both props have an entry on the same line of a take, with different holds, the whole rename is refused
+and names that line. Correct or retract one of the two, and run it again.
 
 **Give a range to a take that broke off, or that started mid-scene.** Without one it covers `1-end`, and
 can match on lines that were never shot. Log one of its entries first. After `cuts shoot shot 12 1 1 6`,
@@ -141,6 +151,9 @@ have changes that the other lacks, so run `show` in both folders before you choo
 - A `rename` gives NEW each of OLD's entries, with the same take, line and hold, and leaves none under
   OLD. NEW keeps its own entries and gains no others, and no third prop changes. It's saved in its own
   scene's log alone, and its confirmation counts the entries that OLD had.
+- If NEW had an entry, a `rename` prints one note for each of OLD's entries, with its take, line and
+  hold and NEW's hold on that line. Those and the scene that's left give every entry as it was before.
+  Any other `rename` prints no notes.
 - A `shot` sets its own take's range, and changes no entry and no other range. No other command changes
   a range, and none leaves an entry outside its take's range.
 - A change is checked against what its scene's log holds, and is refused in just these cases:
@@ -182,6 +195,7 @@ The proofs stop at the log's files, at the words of the command line, and at the
   spellings are the same name, and that a well-formed command isn't taken for a mistyped one.
 - Lining up the cells of a table, that `show` is sorted and has no row or range twice, and the error
   messages and their exit codes, including which line a refused `rename` names.
+- That a merge's notes are in `show`'s order, and that following them does part the two props.
 - Which of the routes with the fewest cuts is chosen. On random scenes, it has to be the one that
   trying every route picks.
 - The tool as a whole. Generated days of logging, correcting, renaming and setting ranges, with power

@@ -682,8 +682,9 @@ test "two writes at once act as if one ran after the other" with scenarios {
   })
 }
 
-test "a rename doesn't overwrite an entry that's logged at the same time" with scenarios {
-  (rename, rival) = (Write.rename.arguments, "shoot log 12 2 1 mug=both")
+test "a rename doesn't overwrite an entry that's logged at the same time, or merge with it unnoted"
+    with scenarios {
+  (rename, rival) = (Write.rename.arguments, "shoot log 12 2 1 mug={each("both", "left")}")
   (first, second) = each((rename, rival), (rival, rename))
   with_tool(() => {
     log_two_takes()

@@ -15,7 +15,7 @@ import server/wal
 import storage/journal { BadLog, Request }
 import ./operands { BadOperand, adds_no_hidden_name, hides_nothing }
 import ./reports
-import ./wording { confirmation_wording, rename_wording, shot_wording }
+import ./wording { confirmation_wording, merge_wording, rename_wording, shot_wording }
 
 // Logs which hand holds each prop in each take, and finds the lines where two takes match.
 // The record is kept in FOLDER. A HOLD is left, right, both or on:SURFACE.
@@ -179,7 +179,11 @@ fn execute(folder: Path, command: Command) -> Text {
     any journal.commit(_, scene_name, request) returned saved {
       request is :rename(rename)
         and result
-          == rename_wording(scene_name, rename, saved.count(change => change.action is :retract))
+          == rename_wording(
+            scene_name,
+            rename,
+            saved.changes.count(change => change.action is :retract),
+          ) + merge_wording(rename, saved.merged)
     }
   }
 
@@ -270,7 +274,8 @@ fn execute(folder: Path, command: Command) -> Text {
       scene_name = operands.name("scene", scene)
       rename = operands.rename(old_prop, new_prop)
       saved = journal.commit(folder, scene_name, :rename(rename))
-      reports.rename_confirmation(scene_name, rename, renames.entry_count(saved))
+      reports.rename_confirmation(scene_name, rename, renames.entry_count(saved.changes))
+        + reports.merge_notes(rename, saved.merged)
     }
     :shot(scene, take_name, first, last) => {
       scene_name = operands.name("scene", scene)

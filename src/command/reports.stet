@@ -2,7 +2,7 @@
 import unicode
 import matching/holds { Hold, Line, Name, end_of_scene, take_order }
 import matching/ranges { Range, whole_scene }
-import matching/renames { Rename }
+import matching/renames { MergedEntry, Rename }
 import matching/routes { Cut, NotedCut }
 import matching/scenes { Action, Change, Refusal, Scene, Shot, Slot }
 import matching/spans { Comparison, Note, Positions, Span, Takes }
@@ -10,7 +10,8 @@ import storage/journal { BadLog }
 import ./wording {
   are_entries_of, are_shots_of, confirmation_wording, cut_note_wording, cut_notes_wording,
   difference_wording, direction_wording, is_cut_row, is_entry_row, is_listed, is_row_for,
-  lines_wording, note_wording, rename_wording, shot_wording, take_wording,
+  lines_wording, merge_wording, merged_entry_wording, note_wording, rename_wording, shot_wording,
+  take_wording,
 }
 
 fn place(slot: Slot) -> Text { "take {slot.take_name}, line {slot.line}: {slot.prop}" }
@@ -37,6 +38,23 @@ internal fn rename_confirmation(scene_name: Name, rename: Rename, entry_count: I
 
   noun = if entry_count == 1 { "entry" } else { "entries" }
   "renamed scene {scene_name}: {rename.old_prop} to {rename.new_prop}, {entry_count} {noun}\n"
+}
+
+fn merged_entry_note(rename: Rename, entry: MergedEntry) -> Text {
+  claim result == merged_entry_wording(rename, entry)
+
+  MergedEntry { slot, hold, new_props_hold } = entry
+  beside = if new_props_hold is some(other) { " and {rename.new_prop}={other.text()}" } else { "" }
+  "note: take {slot.take_name}, line {slot.line} was {slot.prop}={hold.text()}{beside}\n"
+}
+
+// These follow a rename's confirmation. There are none unless it merged two props.
+internal fn merge_notes(rename: Rename, merged: [MergedEntry]) -> Text {
+  claim result == merge_wording(rename, merged)
+
+  if merged.is_empty() { return "" }
+  "note: {rename.new_prop} was already tracked, so the two are now one prop\n"
+    + merged.map(entry => merged_entry_note(rename, entry)).join("")
 }
 
 internal fn outside_range(take_name: Name, line: Line, range: Range) -> Text {

@@ -2,7 +2,7 @@
 // code that it judges.
 import matching/holds { Hold, Name, end_of_scene }
 import matching/ranges { whole_scene }
-import matching/renames { Rename }
+import matching/renames { MergedEntry, Rename }
 import matching/routes { Cut, NotedCut }
 import matching/scenes { Change, Scene, Shot, Slot }
 import matching/spans { Note, Positions, Span, Takes }
@@ -126,6 +126,29 @@ internal spec fn rename_wording(scene_name: Name, rename: Rename, entry_count: I
     + ", "
     + signed_decimal(entry_count)
     + if entry_count == 1 { " entry\n" } else { " entries\n" }
+}
+
+internal spec fn merged_entry_wording(rename: Rename, entry: MergedEntry) -> [u8] {
+  start = "note: "
+    + take_wording(entry.slot.take_name)
+    + ", line "
+    + signed_decimal(entry.slot.line)
+    + " was "
+    + Str(entry.slot.prop)
+    + "="
+    + hold_wording(entry.hold)
+  match entry.new_props_hold {
+    some(hold) => start + " and " + Str(rename.new_prop) + "=" + hold_wording(hold) + "\n"
+    none => start + "\n"
+  }
+}
+
+internal spec fn merge_wording(rename: Rename, merged: [MergedEntry]) -> [u8] {
+  if merged.is_empty() { return "" }
+  "note: "
+    + Str(rename.new_prop)
+    + " was already tracked, so the two are now one prop\n"
+    + merged.map(entry => merged_entry_wording(rename, entry)).join("")
 }
 
 internal spec fn direction_wording(takes: Takes) -> [u8] {

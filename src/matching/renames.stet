@@ -150,3 +150,69 @@ pub fn Rename.changes_in(self, scene: Scene) -> List<Change> fails Refusal {
 
 // Returns how many entries a rename's changes take from the old name.
 pub fn entry_count(changes: [Change]) -> Int { changes.count(change => change.action is :retract) }
+
+// An entry of the old prop before a merge, and what the new prop had on that line.
+pub data MergedEntry { slot: Slot, hold: Hold, new_props_hold: Hold? }
+
+// If the new prop is tracked, these are the old prop's entries, once each. Otherwise there are
+// none.
+pub spec fn are_merged(found: [MergedEntry], scene: Scene, rename: Rename) -> Bool {
+  if every slot: Slot {
+    slot.prop != rename.new_prop or scene.logged_at(slot) is none
+  } {
+    return found.is_empty()
+  }
+
+  (every each in found {
+    each.slot.prop == rename.old_prop
+      and scene.logged_at(each.slot) == each.hold
+      and scene.logged_at(Slot { ..each.slot, prop: rename.new_prop }) == each.new_props_hold
+  })
+    and (every slot: Slot {
+      if slot.prop == rename.old_prop and scene.logged_at(slot) is not none {
+        found.any(each => each.slot == slot)
+      }
+    })
+    and every j in 0..found.size {
+      every i in 0..j { found[i].slot != found[j].slot }
+    }
+}
+
+// Returns the entries that the rename would merge into another prop, in the order that they're
+// listed.
+pub fn Rename.merged_in(self, scene: Scene) -> List<MergedEntry> {
+  claim are_merged(result, scene, self)
+
+  if not scene.tracked_props().has(@new_prop) { return [] }
+  entries_of(scene, @old_prop).map(((slot, hold)) => {
+    MergedEntry { slot, hold, new_props_hold: scene.logged_at(Slot { ..slot, prop: @new_prop }) }
+  })
+}
+
+// What the slot held before a merge, going by nothing but its list and the scene that it left.
+spec fn entry_before(after: Scene, rename: Rename, merged: [MergedEntry], slot: Slot) -> Hold? {
+  if slot.prop != rename.old_prop and slot.prop != rename.new_prop { return after.logged_at(slot) }
+  listed = merged.first_where(each => each.slot == Slot { ..slot, prop: rename.old_prop })
+    else return after.logged_at(slot)
+  if slot.prop == rename.old_prop { listed.hold } else { listed.new_props_hold }
+}
+
+// Two props never become one without a list that's enough to put both back.
+pub proof fn a_merge_can_be_undone(
+  before: Scene,
+  rename: Rename,
+  merged: [MergedEntry],
+  after: Scene,
+) {
+  require is_rename_allowed(before, rename) and are_merged(merged, before, rename)
+  require every slot: Slot { after.logged_at(slot) == renamed_entry(before, rename, slot) }
+  claim if merged.is_empty() {
+    every slot: Slot {
+      if slot.prop == rename.new_prop { before.logged_at(slot) is none }
+    }
+  } else {
+    every slot: Slot {
+      entry_before(after, rename, merged, slot) == before.logged_at(slot)
+    }
+  }
+}

@@ -9,7 +9,7 @@ import error
 import io
 import matching/holds { Name }
 import matching/ranges { whole_scene }
-import matching/renames { Rename, carry_out, is_rename_allowed }
+import matching/renames { MergedEntry, Rename, are_merged, carry_out, is_rename_allowed }
 import matching/scenes {
   Change, Refusal, Scene, Shot, Slot, are_allowed, entry_after, is_shot_allowed, range_after,
 }
@@ -262,9 +262,11 @@ fn record_for(take scene: Scene, request: Request) -> Record fails Refusal {
   }
 }
 
-// Saves all that's requested, or fails if any of it is refused. Returns the changes that it made,
-// which are on disk by then.
-pub fn commit(folder: Path, scene_name: Name, request: Request) -> List<Change> {
+// The changes that a commit made, and the entries that it merged into another prop, if any.
+pub data Saved { changes: List<Change>, merged: List<MergedEntry> }
+
+// Saves all that's requested, or fails if any of it is refused. It's on disk when this returns.
+pub fn commit(folder: Path, scene_name: Name, request: Request) -> Saved {
   // What's saved is this request, as one record, in this scene's log.
   claim never uses wal.open_blocking except [open_log]
   claim before open_log(from, name) {
@@ -274,7 +276,7 @@ pub fn commit(folder: Path, scene_name: Name, request: Request) -> List<Change> 
   claim wal.BlockingLog.append.calls.size <= 1
   claim if succeeds {
     any wal.BlockingLog.append(_, saved) returned _ {
-      bytes.try_decode<Record>(saved) is some(record) and record.changes == result
+      bytes.try_decode<Record>(saved) is some(record) and record.changes == result.changes
     }
   }
 
@@ -294,6 +296,14 @@ pub fn commit(folder: Path, scene_name: Name, request: Request) -> List<Change> 
     }
   }
 
+  // A merge is listed from the very scene that it changed.
+  claim if succeeds and request is :rename(rename) {
+    any open_log returned (_, replay) {
+      carry_out(result.changes, replay.scene, rename)
+        and are_merged(result.merged, replay.scene, rename)
+    }
+  }
+
   // It's only refused if it isn't allowed, and then nothing is saved.
   claim if fails Refusal(_) { wal.BlockingLog.append never called }
   claim if fails Refusal(_) {
@@ -307,6 +317,7 @@ pub fn commit(folder: Path, scene_name: Name, request: Request) -> List<Change> 
   // Each attempt finds the log again, since its files may have changed during the wait.
   var (log, replay) = when_free(() => open_log(folder, find_log(folder, scene_name)))
   spec before = replay
+  merged = if request is :rename(rename) { rename.merged_in(replay.scene) } else { [] }
   record = record_for(replay.scene, request)
   prove every slot: Slot {
     entry_after(before.scene.logged_at(slot), record.changes, slot)
@@ -316,5 +327,5 @@ pub fn commit(folder: Path, scene_name: Name, request: Request) -> List<Change> 
   }
 
   log.append(bytes.encode(record))
-  record.changes
+  Saved { changes: record.changes, merged }
 }
