@@ -1086,6 +1086,20 @@ test "damage to a confirmed record stops each command, and isn't written over" w
   })
 }
 
+fn damaged_log(log: Str) -> Text {
+  "the scene's log in shoot is damaged, so keep {log}.0 and {log}.1 somewhere safe, "
+    + "and restore a copy of both"
+}
+
+test "show and log say which files are damaged, and what to do" with scenarios {
+  command = each("show 12", "log 12 1 1 cup=left")
+  with_tool(() => {
+    write_file("shoot/scene-12.0", "not a record\n")
+    write_file("shoot/scene-12.1", first_release_1)
+    expect_failure(command, 3, damaged_log("scene-12"))
+  })
+}
+
 // The first release wrote these, with each kind of change and of hold. Don't write them again.
 const first_release_0: [u8] = embed "golden/first_release.0"
 const first_release_1: [u8] = embed "golden/first_release.1"
