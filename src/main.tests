@@ -1007,13 +1007,16 @@ fn recover_into_second_file(scene: Str, log: Str) {
   expect contents("shoot/{log}.1").contains("moved")
 }
 
+// A scene, the name that its log is given, and a name that the log can have.
+const log_names: List<(Text, Text, Text)> = [
+  ("12", "scene-12", "scene-12"),
+  ("12~", "scene-12%7E", "scene-12%7E"),
+  ("12~", "scene-12%7E", "scene-12~"),
+]
+
 test "no command uses a scene that lacks either file, however much is left of the other"
     with scenarios {
-  (scene, first_name, log) = each(
-    ("12", "scene-12", "scene-12"),
-    ("12~", "scene-12%7E", "scene-12%7E"),
-    ("12~", "scene-12%7E", "scene-12~"),
-  )
+  (scene, first_name, log) = each(log_names)
   (lost, kept) = each(("0", "1"), ("1", "0"))
   (has_recovered, size) = (each(false, true), each(1, 64, 140, 1_000_000))
   with_tool(() => {
@@ -1097,6 +1100,31 @@ test "show and log say which files are damaged, and what to do" with scenarios {
     write_file("shoot/scene-12.0", "not a record\n")
     write_file("shoot/scene-12.1", first_release_1)
     expect_failure(command, 3, damaged_log("scene-12"))
+  })
+}
+
+type Damage = changed_record | changed_start | overwritten | emptied
+
+fn Damage.done_to(self, sound: [u8]) -> List<u8> {
+  match self {
+    :changed_record => sound.replace("cup", "cap")
+    :changed_start => concat(["damage", sound[6..]])
+    :overwritten => concat(["not a record\n"])
+    :emptied => []
+  }
+}
+
+test "every command says the same of any damage, under the names that the files have"
+    with scenarios {
+  (scene, first_name, log) = each(log_names)
+  (has_recovered, damage) = (each(false, true), each(Damage.all))
+  with_tool(() => {
+    log_the_same_cup(scene)
+    move_log(first_name, log)
+    if has_recovered { recover_into_second_file(scene, log) }
+    in_use = "shoot/{log}.{if has_recovered { 1 } else { 0 }}"
+    write_file(in_use, damage.done_to(contents(in_use)))
+    expect_unusable(scene, damaged_log(log))
   })
 }
 
