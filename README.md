@@ -204,7 +204,10 @@ The proofs stop at the log's files, at the words of the command line, and at the
   nothing to that. A route through 50 takes and 5,000 entries took at most 0.3 s in the scenes tried.
 
 ## What's checked as it runs
-Damage is checked for whenever a log is read, and stops the command. But a log that has lost its end,
-as in a copy that was interrupted, looks like a crash, and opens without its last entries. So can
-damage to the last record, if a crash came just after it was saved. `show` and `compare` give no
-warning of either, and `compare` may then report a match that a lost correction had ruled out.
+Damage is checked for whenever a log is read. It stops the command with 3, and the message names the
+scene's two files. Keep them somewhere safe, and restore a copy of both.
+
+But a log that has lost its end, as in a copy that was interrupted, looks like a crash, and opens without
+its last entries. So can damage to the last record, if a crash came just after it was saved, or in the
+scene's next write, however much later that was. `show` and `compare` give no warning of either, and
+`compare` may then report a match that a lost correction had ruled out.

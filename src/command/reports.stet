@@ -87,6 +87,10 @@ internal fn bad_log(folder: Str, problem: BadLog) -> Text {
       "the scene has two logs in {folder}, so move one out of the folder: "
         + "either {log_files(old_name)}, or {log_files(new_name)}"
     }
+    :damaged(name) => {
+      "the scene's log in {folder} is damaged, so keep {log_files(name)} somewhere safe, "
+        + "and restore a copy of both"
+    }
   }
 }
 

@@ -88,7 +88,10 @@ pub proof fn no_log_passes_for_a_copy(one: Name, other: Name) {
 }
 
 // Why a scene's log can't be used.
-pub type BadLog = missing_file(file: Text) | two_logs(old_name: Text, new_name: Text)
+pub type BadLog =
+  | missing_file(file: Text)
+  | two_logs(old_name: Text, new_name: Text)
+  | damaged(name: Text)
 
 pub fn files_of(name: Str) -> [Text; 2] { ["{name}.0", "{name}.1"] }
 
@@ -169,7 +172,7 @@ spec fn is_complete(replay: Replay) -> Bool {
 }
 
 // Replays the log as it is now, without locking it.
-fn read_log(folder: Path, name: Str) -> Replay fails error.Error {
+fn read_log(folder: Path, name: Str) -> Replay fails error.Error | BadLog {
   claim before wal.read(from, named, _) { from == folder and named == name }
   claim if succeeds { wal.read returned _ and is_complete(result) }
 
@@ -178,13 +181,15 @@ fn read_log(folder: Path, name: Str) -> Replay fails error.Error {
     claim any Replay.add(_, added) returned is_read { added == saved and is_read == result }
 
     replay.add(saved)
-  })
+  }) catch error.Error { cause: :damaged, .. } {
+    fail BadLog.damaged(name)
+  }
 
   replay
 }
 
 // Locks the log against other writers, creating it if it's missing, and replays it.
-fn open_log(folder: Path, name: Str) -> (wal.BlockingLog, Replay) fails error.Error {
+fn open_log(folder: Path, name: Str) -> (wal.BlockingLog, Replay) fails error.Error | BadLog {
   claim before wal.open_blocking(from, named, _) { from == folder and named == name }
   claim if succeeds { wal.open_blocking returned _ and is_complete(result.1) }
 
@@ -193,7 +198,9 @@ fn open_log(folder: Path, name: Str) -> (wal.BlockingLog, Replay) fails error.Er
     claim any Replay.add(_, added) returned is_read { added == saved and is_read == result }
 
     replay.add(saved)
-  })
+  }) catch error.Error { cause: :damaged, .. } {
+    fail BadLog.damaged(name)
+  }
 
   (log, replay)
 }

@@ -79,7 +79,7 @@ test "a range that's refused isn't saved" {
 test "a record that can't be read is damage, and isn't skipped" {
   var log = wal.open_blocking("shoot", log_name("12"), _ => true)
   log.append("not a record")
-  expect load("shoot", "12") fails error.Error { cause: :damaged, .. }
+  expect load("shoot", "12") fails BadLog(:damaged("scene-12"))
 }
 
 test "a commit waits about ten seconds for a locked log, and then saves nothing" {
