@@ -190,6 +190,7 @@ The proofs stop at the log's files, at the words of the command line, and at the
   failing disk at each file operation of each kind of write, run commands at the same time, and replay
   a log from the first release.
 - Finding a scene's log, or telling that it has none yet, and waiting for another writer.
+- Telling that a scene has two logs or lacks a file, and that no crash or other command makes it seem to.
 - That one scene's files don't get in the way of another's, and that a name fits in a file name.
 - Reading the typed words: splitting up the command line, that `left` is read as the left hand, which
   spellings are the same name, and that a well-formed command isn't taken for a mistyped one.

@@ -1203,6 +1203,21 @@ test "no command uses a scene that has any part of a log under each spelling" wi
   })
 }
 
+test "a log with no records yet can lack a file, or be a second log" with scenarios {
+  start = "\n2184213496 1 \n"
+  with_tool(() => {
+    write_file("shoot/scene-12.0", start)
+    expect_failure("log 12 3 1 cup=left", 3, missing_file("scene-12.1"))
+
+    for log in ["scene-12~", "scene-12%7E"] {
+      write_file("shoot/{log}.0", start)
+      write_file("shoot/{log}.1", first_release_1)
+    }
+
+    expect_failure("log '12~' 1 1 cup=left", 3, two_logs("scene-12~", "scene-12%7E"))
+  })
+}
+
 test "a log under either spelling works, even if a crash left empty files under the other"
     with scenarios {
   (used, unused) = each(("scene-12~", "scene-12%7E"), ("scene-12%7E", "scene-12~"))
