@@ -20,6 +20,33 @@ fn expect_failure(arguments: Str, exit_code: Int, message: Str) {
     == CommandResult { exit_code, stderr: "cuts: {message}\n" }
 }
 
+fn log_the_same_cup(scene: Str) {
+  for take_name in [1, 2] { _ = cuts("log '{scene}' {take_name} 1 cup=left") }
+}
+
+fn log_two_takes() {
+  _ = cuts("log 12 1 1 cup=left key=right")
+  _ = cuts("log 12 2 1 cup=right key=right")
+  _ = cuts("correct 12 2 1 cup=left")
+}
+
+// Each kind of command, on this scene. They all succeed if they're run in order on an empty scene,
+// and so does any one of them after `log_the_same_cup`.
+fn every_command(scene: Str) -> List<Text> {
+  [
+    "log '{scene}' 1 1 cup=left key=left",
+    "log '{scene}' 2 1 cup=left key=left",
+    "show '{scene}'",
+    "show '{scene}' 1",
+    "compare '{scene}' 1 2",
+    "route '{scene}' 1 1 2 5",
+    "correct '{scene}' 1 1 cup=both",
+    "shot '{scene}' 1 1 6",
+    "retract '{scene}' 1 1 cup",
+    "rename '{scene}' cup mug",
+  ]
+}
+
 test "entries are confirmed, and shown in order" with scenarios {
   with_tool(() => {
     expect cuts("log 12A 10 4 Key=right 'cup=on:Side Table'") == """
@@ -181,15 +208,6 @@ test "any other comma is part of a surface's name" with scenarios {
 
 fn invisible(kind: Str, code: Str) -> Text {
   "a {kind}'s name can't have the invisible character {code}. Type the name again, without pasting"
-}
-
-test "a zero-width space doesn't send an entry to another take" with scenarios {
-  with_tool(() => {
-    log_the_same_cup("12")
-    before = cuts("show 12")
-    expect_failure("log 12 2\u{200b} 5 cup=right", 2, invisible("take", "U+200B"))
-    expect cuts("show 12") == before
-  })
 }
 
 const invisible_characters: List<(Text, Text)> = [
@@ -651,12 +669,6 @@ table Write | arguments: Str {
 
 const reads: List<Text> = ["shoot show 12", "shoot show 13", "shoot compare 12 1 2"]
 
-fn log_two_takes() {
-  _ = cuts("log 12 1 1 cup=left key=right")
-  _ = cuts("log 12 2 1 cup=right key=right")
-  _ = cuts("correct 12 2 1 cup=left")
-}
-
 test "whatever fails, a write is saved whole or not at all, and a confirmed one is kept"
     with scenarios {
   write = each(Write.all)
@@ -932,35 +944,10 @@ test "what a rename prints is enough to put both props back as they were" (place
   })
 }
 
-test "a scene that has lost one of its files doesn't pass for an empty one" with scenarios {
-  file = each("shoot/scene-12.0", "shoot/scene-12.1")
-  with_tool(() => {
-    log_two_takes()
-    remove_file(file)
-    expect run_command("shoot compare 12 1 2").exit_code == 3
-  })
-}
-
-fn log_the_same_cup(scene: Str) {
-  for take_name in [1, 2] { _ = cuts("log '{scene}' {take_name} 1 cup=left") }
-}
-
 fn contents(path: Str) -> List<u8> { read_file_bytes(path) else panic("there's no {path}") }
 
 fn missing_file(file: Str) -> Text {
   "{file} is missing from shoot, so copy both of the scene's files again"
-}
-
-test "a write doesn't make a half-copied scene look whole" with scenarios {
-  with_tool(() => {
-    log_the_same_cup("12")
-    _ = cuts("correct 12 2 1 cup=right")
-    write_file("shoot/scene-12.0", contents("shoot/scene-12.0")[..140])
-    remove_file("shoot/scene-12.1")
-    for command in ["log 12 3 1 cup=left", "compare 12 1 2"] {
-      expect_failure(command, 3, missing_file("scene-12.1"))
-    }
-  })
 }
 
 // The fake disk also keeps removed files for a while, under names that are in no folder.
@@ -970,22 +957,12 @@ fn all_files() -> Map<Text, List<u8>> {
   files
 }
 
-// Expects every kind of command on the scene to stop with this message, and to touch no file.
+// Expects every kind of command on the scene to stop with this message, and to touch no file. That
+// includes one that the scene would have refused.
 fn expect_unusable(scene: Str, message: Str) {
   before = all_files()
-  for (verb, rest) in [
-    ("show", ""),
-    ("show", "1"),
-    ("compare", "1 2"),
-    ("route", "1 1 2 5"),
-    ("log", "3 1 cup=left"),
-    ("correct", "1 1 cup=both"),
-    ("retract", "1 1 cup"),
-    ("retract", "1 1 hat"),
-    ("rename", "cup mug"),
-    ("shot", "1 1 6"),
-  ] {
-    expect_failure("{verb} '{scene}' {rest}", 3, message)
+  for command in every_command(scene) + ["retract '{scene}' 1 1 hat"] {
+    expect_failure(command, 3, message)
     expect all_files() == before
   }
 }
@@ -1072,20 +1049,7 @@ test "damage to a confirmed record stops each command, and isn't written over" w
     damaged = sound.replace(surface, surface.upper_ascii())
     expect damaged != sound
     write_file("shoot/scene-12.0", damaged)
-
-    for command in [
-      "show 12",
-      "compare 12 1 2",
-      "route 12 1 1 2 5",
-      "log 12 1 2 cup=left",
-      "shot 12 1 1 6",
-      "rename 12 cup mug",
-    ] {
-      outcome = run_command("shoot {command}")
-      expect outcome.exit_code == 3 and outcome.stdout == ""
-    }
-
-    expect read_file_bytes("shoot/scene-12.0") == damaged
+    expect_unusable("12", damaged_log("scene-12"))
   })
 }
 
@@ -1345,14 +1309,6 @@ test "a scene can be started after one whose name adds a tilde to it" with scena
 const name_too_long =
   "a scene's name is too long for a file name. Use a shorter one, such as its number"
 
-test "a scene's name that's too long is a mistyped command, and not a failing disk" with scenarios {
-  scene = each("a".repeat(247), "\u{43a}\u{443}\u{445}\u{43d}\u{44f}".repeat(9))
-  with_tool(() => {
-    log_two_takes()
-    expect_failure("log {scene} 1 1 cup=left", 2, name_too_long)
-  })
-}
-
 // Each of these, with the bytes that it takes up in a file name.
 const letters: List<(Text, Int)> = [("a", 1), ("/", 3), ("~", 3), ("\u{43a}", 6), ("\u{53a8}", 9)]
 
@@ -1363,17 +1319,7 @@ test "each command takes a scene's name of up to 246 bytes, and calls a longer o
   scene = letter.repeat(size / letter_size) + "a".repeat(size % letter_size)
   with_tool(() => {
     log_two_takes()
-    for (verb, rest) in [
-      ("log", "1 1 cup=left key=left"),
-      ("rename", "key hat"),
-      ("correct", "1 1 cup=both"),
-      ("shot", "1 1 6"),
-      ("show", ""),
-      ("compare", "1 1"),
-      ("route", "1 1 1 2"),
-      ("retract", "1 1 cup"),
-    ] {
-      command = "{verb} '{scene}' {rest}"
+    for command in every_command(scene) {
       if size <= 246 { _ = cuts(command) } else { expect_failure(command, 2, name_too_long) }
     }
   })
