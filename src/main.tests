@@ -1,9 +1,10 @@
 // These tests run the real main on a simulated machine.
 import random
 import server/scenarios {
-  CommandResult, check_all_or_nothing, check_concurrent, main_host, power_loss, read_file_bytes,
-  remove_file, run_command, set_disk_fault, start_command, write_file,
+  CommandResult, check_all_or_nothing, check_concurrent, power_loss, remove_file, run_command,
+  set_disk_fault, start_command, write_file,
 }
+import ./end_to_end/disk { all_files, contents, golden_log, move_log, path_of, read_log, write_log }
 import ./model { Coverage, Edit, Model, Verb }
 
 fn with_tool(steps: fn()) { scenarios.run(main, autostart: false, steps) }
@@ -447,7 +448,7 @@ test "show confirms the range of each take that it lists, after its table" with 
 test "a shot that's mistyped or refused changes nothing" with scenarios {
   with_tool(() => {
     log_a_pickup()
-    before = cuts("show 12")
+    before = all_files()
     expect_failure("shot 12 1 6 5", 2, "line 5 is before line 6. Give the earlier line first")
     for last in ["0", "-1", "ned", "1-6", "9223372036854775808"] {
       expect_failure("shot 12 1 1 {last}", 2, "\"{last}\" should be a line from 1, or end")
@@ -470,14 +471,14 @@ test "a shot that's mistyped or refused changes nothing" with scenarios {
       )
     }
 
-    expect cuts("show 12") == before and read_file_bytes("shoot/scene-21.0") is none
+    expect all_files() == before
   })
 }
 
 test "a route crosses from a take that broke off to its pickup, and writes nothing" with scenarios {
   with_tool(() => {
     log_a_pickup()
-    before = ["0", "1"].map(suffix => read_file_bytes("shoot/scene-12.{suffix}"))
+    before = all_files()
     expect cuts("route 12 1 2 3 20") == """
       2-6    take 1 to take 2
       15-20  take 2 to take 3
@@ -487,7 +488,7 @@ test "a route crosses from a take that broke off to its pickup, and writes nothi
     expect cuts("route 12 3 15 2 15") == "15  take 3 to take 2\n"
     expect cuts("route 12 2 1 3 9223372036854775807") == "15-end  take 2 to take 3\n"
     expect cuts("route 12 1 2 1 6") == "no cut is needed\n"
-    expect ["0", "1"].map(suffix => read_file_bytes("shoot/scene-12.{suffix}")) == before
+    expect all_files() == before
   })
 }
 
@@ -628,6 +629,7 @@ test "a rename that merges two props says so, and lists the old one's entries" w
 test "a rename that's mistyped, or is for an unknown scene, changes nothing" with scenarios {
   with_tool(() => {
     _ = cuts("log 12 1 1 cup=left")
+    before = all_files()
     for props in ["cup=left mug", "cup cup=left"] {
       expect_failure("rename 12 {props}", 2, "\"cup=left\" should be just a prop, with no =")
     }
@@ -647,8 +649,7 @@ test "a rename that's mistyped, or is for an unknown scene, changes nothing" wit
       1,
       "nothing was saved. In this scene, nothing is logged for cup",
     )
-    expect cuts("show 12") == "take  line  prop  hold\n1     1     cup   left\n"
-    expect read_file_bytes("shoot/scene-21.0") is none
+    expect all_files() == before
   })
 }
 
@@ -944,17 +945,8 @@ test "what a rename prints is enough to put both props back as they were" (place
   })
 }
 
-fn contents(path: Str) -> List<u8> { read_file_bytes(path) else panic("there's no {path}") }
-
 fn missing_file(file: Str) -> Text {
   "{file} is missing from shoot, so copy both of the scene's files again"
-}
-
-// The fake disk also keeps removed files for a while, under names that are in no folder.
-fn all_files() -> Map<Text, List<u8>> {
-  var files = main_host().edit_disk(disk => disk.files)
-  files.retain((path, _) => path.starts_with("shoot/"))
-  files
 }
 
 // Expects every kind of command on the scene to stop with this message, and to touch no file. That
@@ -967,21 +959,13 @@ fn expect_unusable(scene: Str, message: Str) {
   }
 }
 
-fn move_log(from: Str, to: Str) {
-  for suffix in ["0", "1"] {
-    saved = contents("shoot/{from}.{suffix}")
-    remove_file("shoot/{from}.{suffix}")
-    write_file("shoot/{to}.{suffix}", saved)
-  }
-}
-
 // Tears the log's last record, as a crash does. The next write then moves the log to its .1 file.
 fn recover_into_second_file(scene: Str, log: Str) {
   _ = cuts("log '{scene}' 4 1 cup=on:torn")
-  saved = contents("shoot/{log}.0")
-  write_file("shoot/{log}.0", saved[..saved.find_bytes("torn") else panic("it was logged")])
+  saved = contents(log, 0)
+  write_file(path_of(log, 0), saved[..saved.find_bytes("torn") else panic("it was logged")])
   _ = cuts("log '{scene}' 4 1 cup=on:moved")
-  expect contents("shoot/{log}.1").contains("moved")
+  expect contents(log, 1).contains("moved")
 }
 
 // A scene, the name that its log is given, and a name that the log can have.
@@ -994,14 +978,14 @@ const log_names: List<(Text, Text, Text)> = [
 test "no command uses a scene that lacks either file, however much is left of the other"
     with scenarios {
   (scene, first_name, log) = each(log_names)
-  (lost, kept) = each(("0", "1"), ("1", "0"))
+  (lost, kept) = each((0, 1), (1, 0))
   (has_recovered, size) = (each(false, true), each(1, 64, 140, 1_000_000))
   with_tool(() => {
     log_the_same_cup(scene)
     move_log(first_name, log)
     if has_recovered { recover_into_second_file(scene, log) }
-    remove_file("shoot/{log}.{lost}")
-    write_file("shoot/{log}.{kept}", contents("shoot/{log}.{kept}").first_items(size))
+    remove_file(path_of(log, lost))
+    write_file(path_of(log, kept), contents(log, kept).first_items(size))
     expect_unusable(scene, missing_file("{log}.{lost}"))
     _ = cuts("log 13 1 1 cup=left")
   })
@@ -1009,28 +993,28 @@ test "no command uses a scene that lacks either file, however much is left of th
 
 test "what's left of a scene opens beside an empty file, as README.md says" with scenarios {
   has_recovered = each(false, true)
-  (spare, in_use) = if has_recovered { ("0", "1") } else { ("1", "0") }
+  (spare, in_use) = if has_recovered { (0, 1) } else { (1, 0) }
   with_tool(() => {
     log_the_same_cup("12")
     if has_recovered { recover_into_second_file("12", "scene-12") }
     before = cuts("show 12")
-    write_file("shoot/scene-12.{spare}", "")
+    write_file(path_of("scene-12", spare), "")
     expect cuts("show 12") == before
 
     _ = cuts("correct 12 2 1 cup=right")
     expect cuts("compare 12 1 2") == "1-end  differ  cup (left / right)\n"
 
     // If the file that was lost had the records, the scene doesn't pass for an empty one.
-    write_file("shoot/scene-12.{in_use}", "")
+    write_file(path_of("scene-12", in_use), "")
     expect run_command("shoot log 12 3 1 cup=left").exit_code == 3
   })
 }
 
 test "an empty file, as a crash in a scene's first write leaves, isn't half of a log"
     with scenarios {
-  file = each("shoot/scene-12.0", "shoot/scene-12.1")
+  file = each(0, 1)
   with_tool(() => {
-    write_file(file, "")
+    write_file(path_of("scene-12", file), "")
     expect_failure("show 12", 1, "nothing is logged for scene 12")
     log_the_same_cup("12")
     expect cuts("compare 12 1 2") == "1-end  match\n"
@@ -1045,10 +1029,10 @@ test "damage to a confirmed record stops each command, and isn't written over" w
 
     // The record still decodes, so only the log's checksum can tell.
     surface = each("first", "second", "third")
-    sound = read_file_bytes("shoot/scene-12.0") else []
+    sound = contents("scene-12", 0)
     damaged = sound.replace(surface, surface.upper_ascii())
     expect damaged != sound
-    write_file("shoot/scene-12.0", damaged)
+    write_file(path_of("scene-12", 0), damaged)
     expect_unusable("12", damaged_log("scene-12"))
   })
 }
@@ -1061,8 +1045,8 @@ fn damaged_log(log: Str) -> Text {
 test "show and log say which files are damaged, and what to do" with scenarios {
   command = each("show 12", "log 12 1 1 cup=left")
   with_tool(() => {
-    write_file("shoot/scene-12.0", "not a record\n")
-    write_file("shoot/scene-12.1", first_release_1)
+    write_log("scene-12", golden_log("first_release"))
+    write_file(path_of("scene-12", 0), "not a record\n")
     expect_failure(command, 3, damaged_log("scene-12"))
   })
 }
@@ -1086,20 +1070,15 @@ test "every command says the same of any damage, under the names that the files 
     log_the_same_cup(scene)
     move_log(first_name, log)
     if has_recovered { recover_into_second_file(scene, log) }
-    in_use = "shoot/{log}.{if has_recovered { 1 } else { 0 }}"
-    write_file(in_use, damage.done_to(contents(in_use)))
+    in_use = if has_recovered { 1 } else { 0 }
+    write_file(path_of(log, in_use), damage.done_to(contents(log, in_use)))
     expect_unusable(scene, damaged_log(log))
   })
 }
 
-// The first release wrote these, with each kind of change and of hold. Don't write them again.
-const first_release_0: [u8] = embed "golden/first_release.0"
-const first_release_1: [u8] = embed "golden/first_release.1"
-
 test "a log from the first release is still found, replayed and added to" with scenarios {
   with_tool(() => {
-    write_file("shoot/scene-caf%C3%A9%201%2Fa.0", first_release_0)
-    write_file("shoot/scene-caf%C3%A9%201%2Fa.1", first_release_1)
+    write_log("scene-caf%C3%A9%201%2Fa", golden_log("first_release"))
     expect cuts("compare 'Caf\u{e9} 1/A' 1 2") == """
       1-299    match
       300-end  differ  cup (left / both)
@@ -1115,8 +1094,7 @@ test "a log from the first release is still found, replayed and added to" with s
 test "a log that the first release named with a tilde keeps that name" with scenarios {
   scene = each("12~", "12~13")
   with_tool(() => {
-    write_file("shoot/scene-{scene}.0", first_release_0)
-    write_file("shoot/scene-{scene}.1", first_release_1)
+    write_log("scene-{scene}", golden_log("first_release"))
     _ = cuts("log '{scene}' 1 300 cup=both 'key=on:Side Table'")
     expect cuts("compare '{scene}' 1 2") == "1-end  match\n"
   })
@@ -1131,21 +1109,18 @@ test "a log from the first release doesn't hide a correction in the scene's othe
     with scenarios {
   with_tool(() => {
     log_the_same_cup("12~")
-    for suffix in ["0", "1"] {
-      write_file("shoot/backup.{suffix}", contents("shoot/scene-12%7E.{suffix}"))
-    }
-
+    backup = read_log("scene-12%7E")
     _ = cuts("correct '12~' 2 1 cup=right")
-    move_log("backup", "scene-12~")
+    write_log("scene-12~", backup)
     expect_failure("compare '12~' 1 2", 3, two_logs("scene-12~", "scene-12%7E"))
   })
 }
 
 // Which of a log's files are in the folder.
-table Copied | suffixes: List<Text> {
-  both       | ["0", "1"]
-  first      | ["0"]
-  second     | ["1"]
+table Copied | files: List<Int> {
+  both       | [0, 1]
+  first      | [0]
+  second     | [1]
 }
 
 test "no command uses a scene that has any part of a log under each spelling" with scenarios {
@@ -1154,11 +1129,8 @@ test "no command uses a scene that has any part of a log under each spelling" wi
   (old_files, files) = (each(Copied.all), each(Copied.all))
   with_tool(() => {
     for (name, copied) in [(old_log, old_files), (log, files)] {
-      for suffix in copied.suffixes {
-        write_file(
-          "shoot/{name}.{suffix}",
-          if suffix == "0" { first_release_0 } else { first_release_1 },
-        )
+      for file in copied.files {
+        write_file(path_of(name, file), golden_log("first_release")[file])
       }
     }
 
@@ -1168,16 +1140,12 @@ test "no command uses a scene that has any part of a log under each spelling" wi
 }
 
 test "a log with no records yet can lack a file, or be a second log" with scenarios {
-  start = "\n2184213496 1 \n"
+  no_records: disk.Files = [concat(["\n2184213496 1 \n"]), golden_log("first_release")[1]]
   with_tool(() => {
-    write_file("shoot/scene-12.0", start)
+    write_file(path_of("scene-12", 0), no_records[0])
     expect_failure("log 12 3 1 cup=left", 3, missing_file("scene-12.1"))
 
-    for log in ["scene-12~", "scene-12%7E"] {
-      write_file("shoot/{log}.0", start)
-      write_file("shoot/{log}.1", first_release_1)
-    }
-
+    for log in ["scene-12~", "scene-12%7E"] { write_log(log, no_records) }
     expect_failure("log '12~' 1 1 cup=left", 3, two_logs("scene-12~", "scene-12%7E"))
   })
 }
@@ -1188,21 +1156,16 @@ test "a log under either spelling works, even if a crash left empty files under 
   with_tool(() => {
     log_the_same_cup("12~")
     move_log("scene-12%7E", used)
-    for suffix in ["0", "1"] { write_file("shoot/{unused}.{suffix}", "") }
+    write_log(unused, [[], []])
     _ = cuts("correct '12~' 2 1 cup=right")
     expect cuts("compare '12~' 1 2") == "1-end  differ  cup (left / right)\n"
-    expect contents("shoot/{unused}.0").is_empty()
+    expect contents(unused, 0).is_empty()
   })
 }
 
-// This was written while a surface could still have = or end in a comma, so it can't be made again.
-const run_on_surfaces_0: [u8] = embed "golden/run_on_surfaces.0"
-const run_on_surfaces_1: [u8] = embed "golden/run_on_surfaces.1"
-
 test "a surface that can no longer be typed is still shown, compared and mended" with scenarios {
   with_tool(() => {
-    write_file("shoot/scene-12.0", run_on_surfaces_0)
-    write_file("shoot/scene-12.1", run_on_surfaces_1)
+    write_log("scene-12", golden_log("run_on_surfaces"))
     expect cuts("show 12") == """
       take  line  prop  hold
       1     1     hat   left
@@ -1228,23 +1191,17 @@ test "a surface that can no longer be typed is still shown, compared and mended"
 
 test "a rename keeps a surface that can no longer be typed" with scenarios {
   with_tool(() => {
-    write_file("shoot/scene-12.0", run_on_surfaces_0)
-    write_file("shoot/scene-12.1", run_on_surfaces_1)
+    write_log("scene-12", golden_log("run_on_surfaces"))
     before = cuts("show 12")
     expect cuts("rename 12 hat cap") == "renamed scene 12: hat to cap, 4 entries\n"
     expect cuts("show 12") == before.replace("hat", "cap")
   })
 }
 
-// This was written while any invisible character could be logged, so it can't be made again.
-const invisible_names_0: [u8] = embed "golden/invisible_names.0"
-const invisible_names_1: [u8] = embed "golden/invisible_names.1"
-
 test "a name that can no longer be logged is still found and put right" with scenarios {
   (scene, log) = each(("12", "scene-12"), ("12\u{200b}", "scene-12%E2%80%8B"))
   with_tool(() => {
-    write_file("shoot/{log}.0", invisible_names_0)
-    write_file("shoot/{log}.1", invisible_names_1)
+    write_log(log, golden_log("invisible_names"))
     stray = "2\u{200b}"
     expect cuts("show {scene} {stray}").lines()[1].words().list() == [stray, "5", "cup", "right"]
     expect cuts("compare {scene} {stray} {stray}").contains("5-end  match")
@@ -1283,7 +1240,7 @@ test "correcting a mistyped scene doesn't create it" with scenarios {
       1,
       "nothing was saved. In take 1, line 1: cup has no entry on that line",
     )
-    expect read_file_bytes("shoot/scene-21.0") is none
+    expect all_files().is_empty()
   })
 }
 
