@@ -1,16 +1,12 @@
 // These tests run the real main on a simulated machine.
-import random
-import server/scenarios {
-  CommandResult, check_all_or_nothing, check_concurrent, power_loss, remove_file, run_command,
-  set_disk_fault, start_command, write_file,
-}
+import server/scenarios { CommandResult, remove_file, run_command, write_file }
+import ./end_to_end/days { FewHolds, FewLines, FewTakes }
 import ./end_to_end/disk { all_files, contents, golden_log, move_log, path_of, read_log, write_log }
-import ./model { Coverage, Edit, Model, Verb }
 
-fn with_tool(steps: fn()) { scenarios.run(main, autostart: false, steps) }
+pub fn with_tool(steps: fn()) { scenarios.run(main, autostart: false, steps) }
 
 // Runs a command that has to succeed, and returns what it printed.
-fn cuts(arguments: Str) -> Text {
+pub fn cuts(arguments: Str) -> Text {
   outcome = run_command("shoot {arguments}")
   expect outcome.exit_code == 0
   outcome.stdout
@@ -25,7 +21,7 @@ fn log_the_same_cup(scene: Str) {
   for take_name in [1, 2] { _ = cuts("log '{scene}' {take_name} 1 cup=left") }
 }
 
-fn log_two_takes() {
+pub fn log_two_takes() {
   _ = cuts("log 12 1 1 cup=left key=right")
   _ = cuts("log 12 2 1 cup=right key=right")
   _ = cuts("correct 12 2 1 cup=left")
@@ -657,255 +653,6 @@ test "the help lists rename" with scenarios {
   with_tool(() => { expect cuts("--help").contains("rename SCENE OLD NEW") })
 }
 
-// Each kind of write, to follow `log_two_takes`.
-table Write | arguments: Str {
-  log       | "shoot log 12 1 5 cup=right key=on:bar"
-  correct   | "shoot correct 12 2 1 cup=both key=both"
-  retract   | "shoot retract 12 2 1 key"
-  rival_log | "shoot log 12 1 5 cup=both"
-  rename    | "shoot rename 12 cup mug"
-  shot      | "shoot shot 12 1 1 4"
-  new_scene | "shoot log 13 1 1 hat=left bag=right"
-}
-
-const reads: List<Text> = ["shoot show 12", "shoot show 13", "shoot compare 12 1 2"]
-
-test "whatever fails, a write is saved whole or not at all, and a confirmed one is kept"
-    with scenarios {
-  write = each(Write.all)
-  with_tool(() => {
-    log_two_takes()
-    check_all_or_nothing(write.arguments, reads: reads)
-  })
-}
-
-test "the first write to a new folder is saved whole or not at all" with scenarios {
-  with_tool(() => check_all_or_nothing("shoot log 12 1 1 cup=left key=right", reads: [
-    "shoot show 12",
-  ]))
-}
-
-test "two writes at once act as if one ran after the other" with scenarios {
-  (first, second) = (each(Write.all), each(Write.all))
-  with_tool(() => {
-    log_two_takes()
-
-    // The first is paused for longer than the second will wait. test/run.sh has shorter waits.
-    check_concurrent(first.arguments, second.arguments, reads: reads, busy: ["another process"])
-  })
-}
-
-test "a rename doesn't overwrite an entry that's logged at the same time, or merge with it unnoted"
-    with scenarios {
-  (rename, rival) = (Write.rename.arguments, "shoot log 12 2 1 mug={each("both", "left")}")
-  (first, second) = each((rename, rival), (rival, rename))
-  with_tool(() => {
-    log_two_takes()
-    check_concurrent(first, second, reads: reads, busy: ["another process"])
-  })
-}
-
-test "a comparison sees all of a write or none of it" with scenarios {
-  write = each(Write.all)
-  with_tool(() => {
-    log_two_takes()
-    check_concurrent(write.arguments, "shoot compare 12 1 2", reads: reads)
-    check_concurrent("shoot compare 12 1 2", write.arguments, reads: reads)
-  })
-}
-
-test "a write that the disk refuses isn't confirmed, and harms nothing" with scenarios {
-  fault: scenarios.DiskFault = each(:full, :error)
-  with_tool(() => {
-    log_two_takes()
-    before = cuts("show 12")
-    set_disk_fault(fault)
-    outcome = run_command("shoot correct 12 1 1 cup=both")
-    expect outcome.exit_code == 3 and outcome.stdout == ""
-
-    set_disk_fault(:ok)
-    power_loss()
-    expect cuts("show 12") == before
-  })
-}
-
-// Some of these names begin with others, so that a mix-up shows.
-table FewScenes | text: Str {
-  twelve        | "12"
-  twelve_a      | "12a"
-}
-
-table FewTakes | text: Str {
-  one          | "1"
-  two          | "2"
-  ten          | "10"
-  pickup       | "10 pickup"
-}
-
-table FewLines | number: Int {
-  one          | 1
-  two          | 2
-  three        | 3
-  ten          | 10
-}
-
-table FewHolds | text: Str {
-  left         | "left"
-  bar          | "on:bar"
-  both         | "both"
-  right        | "right"
-  bar_stool    | "on:bar stool"
-}
-
-type Prop = key | cup | hat | bag | cupcake
-type Operands = List<(Prop, FewHolds)> where 1 <= it.size <= 5
-
-data Step {
-  verb: Verb,
-  scene: FewScenes,
-  in_take: FewTakes,
-  line: FewLines,
-  operands: Operands,
-  shot: (FewLines, FewLines?)?,  // a range to give the take next
-  rename: (Prop, Prop)?,         // a prop to rename after that, and its new name
-  other_take: FewTakes,          // to compare with afterward, and find a route to
-  route_length: FewLines,
-  loses_power: Bool,
-}
-
-type Steps = List<Step> where it.size <= 20
-
-// Runs a command, typed in capitals after its verb, and expects these rows, or else a refusal.
-fn expect_rows(verb: Str, operands: [Text], expected: List<Text>?) {
-  typed = operands.map(operand => "'{operand.upper_ascii()}'").join(" ")
-  outcome = run_command("shoot {verb} {typed}")
-  rows = outcome.stdout.lines().map(row => row.words().list().join(" "))
-  exit_code = if expected is none { 1 } else { 0 }
-  expect (verb, typed, Int(outcome.exit_code), rows) == (verb, typed, exit_code, expected else [])
-}
-
-fn check_shot(edit record: Model, scene: Text, take_name: Text, range: Coverage) {
-  if range.last is some(last) and last < range.first {
-    expect run_command("shoot shot {scene} '{take_name}' {range.first} {last}").exit_code == 2
-    return
-  }
-
-  operands: List<Text> = [scene, take_name, "{range.first}", range.last.map(n => "{n}") else "end"]
-  expect_rows("shot", operands, record.shoot(scene, take_name, range))
-}
-
-fn check_rename(edit record: Model, scene: Text, from: Text, to: Text) {
-  if from == to {
-    expect run_command("shoot rename {scene} {from} {to}").exit_code == 2
-    return
-  }
-
-  expect_rows("rename", [scene, from, to], record.rename(scene, from, to))
-}
-
-// Takes the step in the tool and in the model, and then compares two takes and routes between them.
-fn check_step(edit record: Model, step: Step) {
-  (scene, take_name, other) = (step.scene.text, step.in_take.text, step.other_take.text)
-  var holds = Map
-    .of(step.operands, ((prop, hold)) => (Text(prop.name), Text(hold.text)))
-    .map((prop, hold) => (prop, hold))
-  if step.verb is :retract { holds.truncate(1) }
-
-  var operands: List<Text> = [scene, take_name, "{step.line.number}"]
-  for (prop, hold) in holds {
-    operands.push(if step.verb is :retract { prop } else { "{prop}={hold}" })
-  }
-
-  command = Edit { verb: step.verb, scene, take_name, line: step.line.number, holds }
-  expect_rows(step.verb.name, operands, record.write(command))
-  if step.shot is some((first, last)) {
-    check_shot(edit record, scene, take_name, Coverage { first: first.number, last: last?.number })
-  }
-
-  if step.rename is some((from, to)) { check_rename(edit record, scene, from.name, to.name) }
-  if step.loses_power { power_loss() }
-  expect_rows("compare", [scene, take_name, other], record.compare(scene, take_name, other))
-
-  (first, last) = (step.line.number, step.line.number + step.route_length.number - 1)
-  expect_rows(
-    "route",
-    [scene, take_name, "{first}", other, "{last}"],
-    record.route(scene, take_name, first, other, last),
-  )
-}
-
-fn check_entries(record: Model) {
-  for scene in FewScenes.all {
-    expect_rows("show", [scene.text], record.show(scene.text, none))
-    for take_name in FewTakes.all {
-      expect_rows("show", [scene.text, take_name.text], record.show(scene.text, take_name.text))
-    }
-  }
-}
-
-test "the record agrees with a model, through any power cuts between commands" (steps: Steps)
-    with scenarios {
-  with_tool(() => {
-    var record = Model {}
-    for step in steps { check_step(edit record, step) }
-    check_entries(record)
-  })
-}
-
-// Draws a step that uses only the first few props and holds.
-fn draw_step(edit rng: random.Rng, props: Int, holds: Int) -> Step {
-  Step {
-    verb: :log,
-    scene: FewScenes.all[rng.below(2)],
-    in_take: FewTakes.all[rng.below(4)],
-    line: FewLines.all[rng.below(4)],
-    operands: List.filled_by(1 + rng.below(5), _ => {
-      (Prop.all[rng.below(props)], FewHolds.all[rng.below(holds)])
-    }),
-    shot: none,
-    rename: none,
-    other_take: FewTakes.all[rng.below(4)],
-    route_length: FewLines.all[rng.below(4)],
-    loses_power: rng.below(4) == 0,
-  }
-}
-
-// Generated steps seldom correct an entry that's there, or fill two takes enough for them to match.
-// So here half of the steps go back to an earlier one, and some days have very few props. On half
-// of the days, takes are given ranges, and on half, props are renamed.
-test "a day of logging and correcting agrees with the model" (seed: u64) with scenarios {
-  set_time_limit(120s)
-  with_tool(() => {
-    var rng = random.new(seed), record = Model {}, earlier = List<Step>()
-    (props, holds) = (1 + rng.below(5), 2 + rng.below(4))
-    (has_ranges, has_renames) = (rng.below(2) == 0, rng.below(2) == 0)
-    for _ in 0..40 {
-      var step = draw_step(edit rng, props, holds)
-      if rng.below(2) == 0 and rng.choice(earlier) is some(logged) {
-        step = Step {
-          ..logged,
-          verb: Verb.all[rng.below(3)],
-          operands: logged.operands.map(((prop, _)) => (prop, FewHolds.all[rng.below(holds)])),
-          other_take: step.other_take,
-        }
-      }
-
-      earlier.push(step)
-      if has_ranges and rng.below(3) == 0 {
-        step.shot = (FewLines.all[rng.below(3)], FewLines.all.get(rng.below(5)))
-      }
-
-      if has_renames and rng.below(4) == 0 {
-        step.rename = (Prop.all[rng.below(props)], Prop.all[rng.below(5)])
-      }
-
-      check_step(edit record, step)
-    }
-
-    check_entries(record)
-  })
-}
-
 // Undoes a rename of cap to cup, as README.md says to, from nothing but what it printed.
 fn undo_rename(printed: Str) {
   if printed.lines().size == 1 {
@@ -1220,19 +967,6 @@ test "a name that can no longer be logged is still found and put right" with sce
   })
 }
 
-test "a change whose confirmation is lost exits with 4, and can be repeated" with scenarios {
-  with_tool(() => {
-    log_two_takes()
-    writer = start_command("shoot log 12 3 1 cup=both")
-    writer.close_output()
-    expect writer.wait_for_exit(5s) == 4
-
-    power_loss()
-    expect cuts("show 12 3") == "take  line  prop  hold\n3     1     cup   both\n"
-    expect cuts("log 12 3 1 cup=both") == "logged scene 12, take 3, line 1: cup=both\n"
-  })
-}
-
 test "correcting a mistyped scene doesn't create it" with scenarios {
   with_tool(() => {
     expect_failure(
@@ -1241,18 +975,6 @@ test "correcting a mistyped scene doesn't create it" with scenarios {
       "nothing was saved. In take 1, line 1: cup has no entry on that line",
     )
     expect all_files().is_empty()
-  })
-}
-
-test "a scene can be read while its log is being created" with scenarios {
-  with_tool(() => {
-    check_concurrent("shoot log 12 1 1 cup=left", "shoot show 12", reads: ["shoot show 12"])
-  })
-}
-
-test "a read that a scene's first write overtakes isn't an error" with scenarios {
-  with_tool(() => {
-    check_concurrent("shoot show 12", "shoot log 12 1 1 cup=left", reads: ["shoot show 12"])
   })
 }
 
