@@ -1,52 +1,45 @@
 import ./holds { Line }
 import ./ranges { Range }
+import ./samples { scene_of, slot }
 import ./scenes { Shot }
 
 const typo = Rename { old_prop: "mgu", new_prop: "mug" }
-
-fn slot(take_name: Name, line: Line, prop: Name) -> Slot { Slot { take_name, line, prop } }
-
-fn scene_with(entries: [(Slot, Hold)]) -> Scene {
-  Scene.new().after(entries.map(((at, hold)) => Change { slot: at, action: :log(hold) }))
-}
 
 fn renamed(scene: Scene) -> Scene { scene.after(typo.changes_in(scene)) }
 
 test "a prop's entries move to the new name in every take, and nothing else changes" {
   range = Range { first: 2, last: 6 }
-  key: (Slot, Hold) = (slot("1", 2, "key"), :on("mgu"))
-  before = scene_with([(slot("1", 3, "mgu"), :left), (slot("2", 9, "mgu"), :on("mgu")), key])
+  before =
+    scene_of([("1", 3, "mgu", :left), ("2", 9, "mgu", :on("mgu")), ("1", 2, "key", :on("mgu"))])
   scene = renamed(before.after_shot(Shot { take_name: "1", range }))
   expect entries_of(scene, "mug")
     == [(slot("1", 3, "mug"), :left), (slot("2", 9, "mug"), :on("mgu"))]
-  expect scene.tracked_props() == ["key", "mug"] and entries_of(scene, "key") == [key]
+  expect scene.tracked_props() == ["key", "mug"]
+  expect entries_of(scene, "key") == [(slot("1", 2, "key"), :on("mgu"))]
   expect scene.range_of("1") == range
 }
 
 test "two props become one, which stays where the most recent entry of either put it" {
-  scene = renamed(scene_with([
-    (slot("1", 1, "mug"), :left),
-    (slot("1", 3, "mgu"), :right),
-    (slot("1", 5, "mug"), :both),
-  ]))
+  scene =
+    renamed(scene_of([("1", 1, "mug", :left), ("1", 3, "mgu", :right), ("1", 5, "mug", :both)]))
   expect scene.hold_at(slot("1", each(1, 2), "mug")) == :left
   expect scene.hold_at(slot("1", each(3, 4), "mug")) == :right
   expect scene.hold_at(slot("1", 5, "mug")) == :both
 }
 
 test "two entries on one line become one if they agree" {
-  scene = renamed(scene_with([(slot("1", 3, "mgu"), :left), (slot("1", 3, "mug"), :left)]))
+  scene = renamed(scene_of([("1", 3, "mgu", :left), ("1", 3, "mug", :left)]))
   expect entries_of(scene, "mug") == [(slot("1", 3, "mug"), :left)]
   expect scene.tracked_props() == ["mug"]
 }
 
 test "two entries on one line that disagree stop a rename, which names the first that's listed" {
-  var entries = List<(Slot, Hold)>()
+  var entries = List<(Name, Line, Name, Hold)>()
   for at in [slot("10", 1, "mgu"), slot("9", 7, "mgu"), slot("9", 4, "mgu")] {
-    entries += [(at, :left), (Slot { ..at, prop: "mug" }, :right)]
+    entries += [(at.take_name, at.line, "mgu", :left), (at.take_name, at.line, "mug", :right)]
   }
 
-  expect typo.changes_in(scene_with(entries)) fails :holds_clash(
+  expect typo.changes_in(scene_of(entries)) fails :holds_clash(
     Slot { take_name: "9", line: 4, prop: "mgu" },
     :left,
     "mug",
@@ -55,7 +48,7 @@ test "two entries on one line that disagree stop a rename, which names the first
 }
 
 test "a prop can't be renamed unless it has an entry" {
-  scene = scene_with([(slot("1", 3, "mgu"), :left)])
+  scene = scene_of([("1", 3, "mgu", :left)])
   retracted = scene.after([Change { slot: slot("1", 3, "mgu"), action: :retract }])
   expect typo.changes_in(each(Scene.new(), retracted, renamed(scene))) fails :unknown_prop("mgu")
 }

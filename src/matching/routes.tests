@@ -4,7 +4,7 @@ import ./samples { draw_range, draw_scene, last_drawn_line, take_names }
 import ./scenes { Change, Slot }
 
 // Each take has the cup on these surfaces, one for each line. A space logs nothing.
-fn scene_of(takes: [(Name, Text)]) -> Scene {
+fn cup_scene(takes: [(Name, Text)]) -> Scene {
   var scene = Scene.new()
   for (take_name, surfaces) in takes {
     for at, letter in surfaces.char_list() {
@@ -23,26 +23,26 @@ fn route(scene: Scene, a: Name, first: Line, b: Name, last: Line) -> Text? {
 }
 
 test "a late cut is better than two early ones, until it's too late" {
-  scene = scene_of([("1", "aaaaab"), ("2", " abbbb"), ("3", "  bbbb")])
+  scene = cup_scene([("1", "aaaaab"), ("2", " abbbb"), ("3", "  bbbb")])
   expect route(scene, "1", 1, "3", 9) == "6-9 to 3"
   expect route(scene, "1", 1, "3", 5) == "2-2 to 2, 3-5 to 3"
   expect route(scene, "1", 3, "3", 5) is none
 }
 
 test "a route never goes back to an earlier line" {
-  scene = scene_of([("1", "xxbb"), ("2", "aabb"), ("3", "aayy")])
+  scene = cup_scene([("1", "xxbb"), ("2", "aabb"), ("3", "aayy")])
   expect route(scene, "1", 1, "3", 4) is none
   expect route(scene, "3", 1, "1", 4) == "1-2 to 2, 3-4 to 1"
 }
 
 test "a tie goes to the earlier start, and then to the take that's listed first" {
-  scene = scene_of([("1", "aaaxx"), ("10", "aaabb"), ("9", " aabb"), ("2", "    b")])
+  scene = cup_scene([("1", "aaaxx"), ("10", "aaabb"), ("9", " aabb"), ("2", "    b")])
   expect route(scene, "1", 1, "2", 5) == "1-3 to 10, 5-5 to 2"
   expect route(scene, "1", 2, "2", 5) == "2-3 to 9, 5-5 to 2"
 }
 
 test "the earliest cut is passed over if it leads nowhere" {
-  scene = scene_of([("1", "aaxx"), ("2", "ayyy"), ("3", " abb"), ("4", "   b")])
+  scene = cup_scene([("1", "aaxx"), ("2", "ayyy"), ("3", " abb"), ("4", "   b")])
   expect route(scene, "1", 1, "4", 4) == "2-2 to 3, 4-4 to 4"
 }
 

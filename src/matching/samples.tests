@@ -1,8 +1,20 @@
-// Random scenes for tests. They have so few props and holds that their takes often match.
+// Scenes for tests, both written out and drawn at random.
 import random
 import ./holds { Hold, Line, Name }
 import ./ranges { Range }
 import ./scenes { Change, Scene, Shot, Slot }
+
+pub fn slot(take_name: Name, line: Line, prop: Name) -> Slot { Slot { take_name, line, prop } }
+
+// Each entry is a take, a line, a prop and its hold. A later one replaces an earlier one.
+pub fn scene_of(entries: [(Name, Line, Name, Hold)]) -> Scene {
+  var scene = Scene.new()
+  for (take_name, line, prop, hold) in entries {
+    scene.apply(Change { slot: Slot { take_name, line, prop }, action: :log(hold) })
+  }
+
+  scene
+}
 
 pub const last_drawn_line = 12
 
@@ -17,6 +29,7 @@ pub fn draw_range(edit rng: random.Rng, low: Line, high: Line) -> Range {
   Range { first, last: first + rng.below(high - first + 1) }
 }
 
+// It has so few props and holds that its takes often match.
 pub fn draw_scene(edit rng: random.Rng) -> Scene {
   (prop_count, place_count) = (1 + rng.below(3), 2 + rng.below(2))
   var scene = Scene.new(), shuffled = copy take_names

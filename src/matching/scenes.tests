@@ -1,4 +1,4 @@
-fn slot(take_name: Name, line: Line, prop: Name) -> Slot { Slot { take_name, line, prop } }
+import ./samples { slot }
 
 fn with_cup() -> Scene {
   Scene.new().after([Change { slot: slot("1", 3, "cup"), action: :log(:left) }]) catch _ {

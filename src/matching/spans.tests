@@ -1,15 +1,7 @@
+import ./samples { scene_of }
 import ./scenes { Action, Change, Shot }
 
 const one_and_two = Takes { a: "1", b: "2" }
-
-fn scene_of(entries: [(Name, Line, Name, Hold)]) -> Scene {
-  var scene = Scene.new()
-  for (take_name, line, prop, hold) in entries {
-    scene.apply(Change { slot: Slot { take_name, line, prop }, action: :log(hold) })
-  }
-
-  scene
-}
 
 fn matching(scene: Scene) -> List<(Int, Int)> {
   compare(scene, one_and_two).spans
