@@ -113,3 +113,32 @@ test "a scene can be started after one whose name adds a tilde to it" with scena
     expect cuts("log 12 1 1 cup=right") == "logged scene 12, take 1, line 1: cup=right\n"
   })
 }
+
+test "one scene goes through every kind of change, and two refusals" with scenarios {
+  with_tool(() => {
+    expect cuts("log 12A 1 1 cup=left") == "logged scene 12a, take 1, line 1: cup=left\n"
+    expect cuts("log 12a 2 1 'Letter=on:Side  Table' cup=right mug=both") == """
+      logged scene 12a, take 2, line 1: letter=on:side table
+      logged scene 12a, take 2, line 1: cup=right
+      logged scene 12a, take 2, line 1: mug=both
+
+      """
+    expect_failure(
+      "rename 12a mug cup",
+      1,
+      "nothing was saved. In take 2, line 1: mug is both, but cup is right. "
+        + "Correct or retract one of them first",
+    )
+    expect_failure("route 12a 1 1 2 9", 1, "there's no route from take 1, line 1 to take 2, line 9")
+    expect cuts("correct 12a 2 1 cup=left") == "corrected scene 12a, take 2, line 1: cup=left\n"
+    expect cuts("retract 12a 2 1 mug") == "retracted scene 12a, take 2, line 1: mug\n"
+    expect cuts("shot 12a 2 1 1") == "shot scene 12a, take 2: 1\n"
+    expect cuts("show 12a 2") == """
+      take  line  prop    hold
+      2     1     cup     left
+      2     1     letter  on:side table
+      shot scene 12a, take 2: 1
+
+      """
+  })
+}

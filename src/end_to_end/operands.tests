@@ -5,6 +5,8 @@ import ../main {
 }
 import ./disk { all_files }
 
+fn blank(kind: Str) -> Text { "a {kind}'s name can't be blank or have control characters" }
+
 test "mistyped operands are refused" with scenarios {
   with_tool(() => {
     for typed in ["cup=lfet", "cup", "cup=on:"] {
@@ -16,16 +18,45 @@ test "mistyped operands are refused" with scenarios {
     }
 
     expect_failure("log 12 1 3 cup=left Cup=right", 2, "cup is named twice")
-    expect_failure(
-      "log 12 ' ' 3 cup=left",
-      2,
-      "a take's name can't be blank or have control characters",
-    )
+    expect_failure("log 12 ' ' 3 cup=left", 2, blank("take"))
     for rest in ["0 cup=left", "-1 cup=left", "9223372036854775808 cup=left", "x cup=left", "3"] {
       expect run_command("shoot log 12 1 {rest}").exit_code == 2
     }
 
     expect_failure("show 12", 1, "nothing is logged for scene 12")
+  })
+}
+
+test "of two mistakes in a command, it's always the same one that's reported" with scenarios {
+  backward = "line 5 is before line 6. Give the earlier line first"
+  with_tool(() => {
+    for verb in ["log", "correct"] {
+      expect_failure("{verb} ' ' ' ' 1 cup", 2, blank("take"))
+      expect_failure("{verb} ' ' 1 1 =left cup=on:a,", 2, blank("prop"))
+      expect_run_on("{verb} ' ' 1 1 =on:a, cup", "=on:a,")
+      expect_run_on("{verb} 12 1 1 key=on:a\u{ad} cup=on:a,", "cup=on:a,")
+      expect_failure("{verb} ' ' 1 1 cup=on:a\u{ad}", 2, blank("scene"))
+    }
+
+    for (command, message) in [
+      ("log 12\u{ad} 1\u{200b} 1 cup\u{2060}=on:a\u{feff}", invisible("scene", "U+00AD")),
+      ("log 12 1\u{200b} 1 cup\u{2060}=on:a\u{feff}", invisible("take", "U+200B")),
+      ("log 12 1 1 cup\u{2060}=on:a\u{feff}", invisible("prop", "U+2060")),
+      ("log {"a".repeat(247)} 1 1 cup=on:a\u{feff}", invisible("surface", "U+FEFF")),
+      ("retract ' ' ' ' 1 ' '", blank("take")),
+      ("retract ' ' 1 1 ' '", blank("prop")),
+      ("rename ' ' ' ' ' '", blank("scene")),
+      ("rename 12 ' ' cup\u{ad}", blank("prop")),
+      ("rename 12 cup\u{ad} cup\u{ad}", invisible("prop", "U+00AD")),
+      ("shot ' ' ' ' 6 5", blank("scene")),
+      ("shot 12 ' ' 6 5", blank("take")),
+      ("show ' ' ' '", blank("take")),
+      ("compare ' ' 1 ' '", blank("take")),
+      ("route ' ' 1 6 ' ' 5", blank("take")),
+      ("route ' ' 1 6 2 5", backward),
+    ] {
+      expect_failure(command, 2, message)
+    }
   })
 }
 
