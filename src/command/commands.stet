@@ -12,7 +12,8 @@ import matching/routes
 import matching/scenes { Action, Change, Refusal, Scene, Shot, Slot }
 import matching/spans { Takes }
 import server/wal
-import storage/journal { BadLog, Request }
+import storage/journal { Request }
+import storage/log_files { BadLog, SceneNameTooLong }
 import ./operands { BadOperand, adds_no_hidden_name, hides_nothing }
 import ./reports
 import ./wording { confirmation_wording, merge_wording, rename_wording, shot_wording }
@@ -337,7 +338,7 @@ pub fn run(folder: Path, command: Command) -> u8 {
       }
       CantRoute(:no_route(takes, lines)) => report(1, reports.no_route(takes, lines))
       BadOperand(bad) => report(2, bad.message)
-      journal.SceneNameTooLong(_) => {
+      SceneNameTooLong(_) => {
         report(
           2,
           "a scene's name is too long for a file name. Use a shorter one, such as its number",

@@ -6,7 +6,7 @@ import matching/renames { MergedEntry, Rename }
 import matching/routes { Cut, NotedCut }
 import matching/scenes { Action, Change, Refusal, Scene, Shot, Slot }
 import matching/spans { Comparison, Note, Positions, Span, Takes }
-import storage/journal { BadLog }
+import storage/log_files { BadLog, files_of }
 import ./wording {
   are_entries_of, are_shots_of, confirmation_wording, cut_note_wording, cut_notes_wording,
   difference_wording, direction_wording, is_cut_row, is_entry_row, is_listed, is_row_for,
@@ -77,7 +77,7 @@ internal fn refusal(reason: Refusal) -> Text {
   }
 }
 
-fn log_files(name: Str) -> Text { journal.files_of(name).join(" and ") }
+fn both_files(name: Str) -> Text { files_of(name).join(" and ") }
 
 internal fn bad_log(folder: Str, problem: BadLog) -> Text {
   match problem {
@@ -85,10 +85,10 @@ internal fn bad_log(folder: Str, problem: BadLog) -> Text {
       "{file} is missing from {folder}, so copy both of the scene's files again"
     :two_logs(old_name, new_name) => {
       "the scene has two logs in {folder}, so move one out of the folder: "
-        + "either {log_files(old_name)}, or {log_files(new_name)}"
+        + "either {both_files(old_name)}, or {both_files(new_name)}"
     }
     :damaged(name) => {
-      "the scene's log in {folder} is damaged, so keep {log_files(name)} somewhere safe, "
+      "the scene's log in {folder} is damaged, so keep {both_files(name)} somewhere safe, "
         + "and restore a copy of both"
     }
   }

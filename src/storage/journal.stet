@@ -6,7 +6,6 @@ pub module
 import backoff
 import bytes { Bytes }
 import error
-import io
 import matching/holds { Name }
 import matching/ranges { whole_scene }
 import matching/renames { MergedEntry, Rename, are_merged, carry_out, is_rename_allowed }
@@ -14,6 +13,7 @@ import matching/scenes {
   Change, Refusal, Scene, Shot, Slot, are_allowed, entry_after, is_shot_allowed, range_after,
 }
 import server/wal
+import ./log_files { BadLog, find_log, is_started }
 
 // One command's changes. They share a record so that a crash keeps all of them or none.
 data Record { changes: List<Change>, shot: Shot? = none }
@@ -65,88 +65,6 @@ fn Replay.add(edit self, saved: [u8]) -> Bool {
   }
 
   true
-}
-
-const unescaped = ascii_set_where(c => c is 'a'..='z' | 'A'..='Z' | '0'..='9' | '-' | '.' | '_')
-
-fn log_name(scene_name: Name) -> Text { "scene-{Text(scene_name).percent_encode(unescaped)}" }
-
-// The first release didn't escape a tilde.
-fn old_log_name(scene_name: Name) -> Text { "scene-{Text(scene_name).percent_encode()}" }
-
-spec fn is_log_of(name: Str, scene_name: Name) -> Bool {
-  name == log_name(scene_name) or name == old_log_name(scene_name)
-}
-
-pub proof fn scenes_never_share_a_log(name: Str, one: Name, other: Name) {
-  claim if is_log_of(name, one) and is_log_of(name, other) { one == other }
-}
-
-// server/wal keeps NAME~ for a copy of the log NAME, and won't start NAME while there's one.
-pub proof fn no_log_passes_for_a_copy(one: Name, other: Name) {
-  claim log_name(one) != log_name(other) + "~"
-}
-
-// Why a scene's log can't be used.
-pub type BadLog =
-  | missing_file(file: Text)
-  | two_logs(old_name: Text, new_name: Text)
-  | damaged(name: Text)
-
-pub fn files_of(name: Str) -> [Text; 2] { ["{name}.0", "{name}.1"] }
-
-// Returns none if the file is missing.
-fn size_of(folder: Path, file: Str) -> Int? {
-  found = io.stat("{folder}/{file}") catch e { fail e.error() }
-  found?.size
-}
-
-fn has_data(folder: Path, file: Str) -> Bool { size_of(folder, file) is some(size) and size > 0 }
-
-// Returns whether either of the log's two files has anything in it.
-fn has_files(folder: Path, name: Str) -> Bool { files_of(name).any(file => has_data(folder, file)) }
-
-// Fails if the log has lost one of its files, which server/wal would replace with an empty one.
-fn check_both_files(folder: Path, name: Str) {
-  [first, second] = files_of(name)
-  for (file, other) in [(first, second), (second, first)] {
-    // server/wal creates both files before it writes to either, and never removes one. So look for
-    // the data first, or a log that's being created could seem to lack a file.
-    if has_data(folder, other) and size_of(folder, file) is none { fail BadLog.missing_file(file) }
-  }
-}
-
-// A file's name can have 255 bytes, and server/wal can't start a log unless NAME~.0 fits.
-const max_log_name_size = 252
-
-pub data SceneNameTooLong {}
-
-fn has_log(folder: Path, name: Str) -> Bool {
-  name.size <= max_log_name_size and has_files(folder, name)
-}
-
-// Returns the name of the scene's log, or the name that it will get. A log keeps the one it has.
-fn find_log(folder: Path, scene_name: Name) -> Text {
-  claim if succeeds { is_log_of(result, scene_name) }
-  claim if succeeds and result != log_name(scene_name) { has_files(folder, result) returned true }
-  claim if succeeds { check_both_files(folder, result) returned _ }
-
-  // No other log that the scene could have holds anything, so no change is hidden in one.
-  claim every other in [log_name(scene_name), old_log_name(scene_name)] {
-    if succeeds and other != result and other.size <= max_log_name_size {
-      has_files(folder, other) returned false
-    }
-  }
-
-  (old_name, new_name) = (old_log_name(scene_name), log_name(scene_name))
-  has_old_log = old_name != new_name and has_log(folder, old_name)
-  if has_old_log and has_log(folder, new_name) { fail BadLog.two_logs(old_name, new_name) }
-
-  name = if has_old_log { old_name } else { new_name }
-  if name.size > max_log_name_size { fail SceneNameTooLong {} }
-
-  check_both_files(folder, name)
-  name
 }
 
 // Another command has the log for only a moment, so this tries again for about ten seconds.
@@ -216,7 +134,7 @@ pub fn load(folder: Path, scene_name: Name) -> Scene {
     any find_log(from, scene) returned name {
       from == folder
         and scene == scene_name
-        and if last has_files(folder, name) returned false {
+        and if last is_started(folder, name) returned false {
           (every slot: Slot { result.logged_at(slot) is none })
             and every take_name: Name { result.range_of(take_name) == whole_scene }
         } else {
@@ -226,7 +144,7 @@ pub fn load(folder: Path, scene_name: Name) -> Scene {
   }
 
   name = find_log(folder, scene_name)
-  if not has_files(folder, name) { return Scene.new() }
+  if not is_started(folder, name) { return Scene.new() }
 
   when_free(() => read_log(folder, name)).scene
 }
@@ -314,12 +232,12 @@ pub fn commit(folder: Path, scene_name: Name, request: Request) -> Saved {
   // It's only refused if it isn't allowed, and then nothing is saved.
   claim if fails Refusal(_) { wal.BlockingLog.append never called }
   claim if fails Refusal(_) {
-    (last has_files returned false and not is_request_allowed(Scene.new(), request))
+    (last is_started returned false and not is_request_allowed(Scene.new(), request))
       or any open_log returned (_, replay) { not is_request_allowed(replay.scene, request) }
   }
 
   // Opening a log creates it, which a command that will be refused shouldn't do.
-  if not has_files(folder, find_log(folder, scene_name)) { _ = record_for(Scene.new(), request) }
+  if not is_started(folder, find_log(folder, scene_name)) { _ = record_for(Scene.new(), request) }
 
   // Each attempt finds the log again, since its files may have changed during the wait.
   var (log, replay) = when_free(() => open_log(folder, find_log(folder, scene_name)))

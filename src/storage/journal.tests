@@ -1,7 +1,9 @@
+import io
 import system { FakeDisk }
 import tasks
 import matching/ranges { Range }
 import matching/scenes { Action, Slot }
+import ./log_files { log_name, old_log_name }
 
 with Fs, Disk, FileInfo, FileControl = FakeDisk.new()
 
@@ -69,7 +71,7 @@ test "a take's latest range is replayed, beside its entries" {
 test "a range that's refused isn't saved" {
   late = Shot { take_name: "1", range: Range { first: 4, last: 6 } }
   expect commit("shoot", "12", :shot(late)) fails scenes.Refusal(:unknown_take(_))
-  expect not has_files("shoot", log_name("12"))
+  expect not is_started("shoot", log_name("12"))
 
   _ = commit("shoot", "12", :change([Change { slot: cup, action: :log(:left) }]))
   expect commit("shoot", "12", :shot(late)) fails scenes.Refusal(:leaves_entry_outside(_, 3))
