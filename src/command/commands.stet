@@ -7,16 +7,16 @@ import io
 import system
 import matching/holds { Hold, Line, Name }
 import matching/ranges { Range }
-import matching/renames
+import matching/requests { Request }
 import matching/routes
 import matching/scenes { Action, Change, Refusal, Scene, Shot, Slot }
 import matching/spans { Takes }
 import server/wal
-import storage/journal { Request }
+import storage/journal
 import storage/log_files { BadLog, SceneNameTooLong }
 import ./operands { BadOperand, adds_no_hidden_name, hides_nothing }
 import ./reports
-import ./wording { confirmation_wording, merge_wording, rename_wording, shot_wording }
+import ./wording { confirmation_wording }
 
 // Logs which hand holds each prop in each take, and finds the lines where two takes match.
 // The record is kept in FOLDER. A HOLD is left, right, both or on:SURFACE.
@@ -112,8 +112,7 @@ fn save(folder: Path, scene: Str, changes: [Change]) -> Text {
 
   scene_name = operands.name("scene", scene)
   operands.check_new_names(scene_name, changes)
-  _ = journal.commit(folder, scene_name, :change(changes))
-  changes.map(change => reports.confirmation(scene_name, change)).join("")
+  reports.confirmation(scene_name, journal.commit(folder, scene_name, :change(changes)))
 }
 
 // Fails if the scene or one of the takes has no entries, which usually means that it was mistyped.
@@ -163,28 +162,9 @@ fn execute(folder: Path, command: Command) -> Text {
   }
 
   claim journal.commit.calls.size <= 1
-  claim if succeeds and command is :log(_, _, _, _) | :correct(_, _, _, _) | :retract(_, _, _, _) {
-    any journal.commit(_, scene_name, request) returned _ {
-      request is :change(changes)
-        and result == changes.map(change => confirmation_wording(scene_name, change)).join("")
-    }
-  }
-
-  claim if succeeds and command is :shot(_, _, _, _) {
-    any journal.commit(_, scene_name, request) returned _ {
-      request is :shot(saved) and result == shot_wording(scene_name, saved)
-    }
-  }
-
-  claim if succeeds and command is :rename(_, _, _) {
-    any journal.commit(_, scene_name, request) returned saved {
-      request is :rename(rename)
-        and result
-          == rename_wording(
-            scene_name,
-            rename,
-            saved.changes.count(change => change.action is :retract),
-          ) + merge_wording(rename, saved.merged)
+  claim if succeeds and command is not :show(_, _) | :compare(_, _, _) | :route(_, _, _, _, _) {
+    any journal.commit(_, scene_name, _) returned outcome {
+      result == confirmation_wording(scene_name, outcome)
     }
   }
 
@@ -274,9 +254,7 @@ fn execute(folder: Path, command: Command) -> Text {
     :rename(scene, old_prop, new_prop) => {
       scene_name = operands.name("scene", scene)
       rename = operands.rename(old_prop, new_prop)
-      saved = journal.commit(folder, scene_name, :rename(rename))
-      reports.rename_confirmation(scene_name, rename, renames.entry_count(saved.changes))
-        + reports.merge_notes(rename, saved.merged)
+      reports.confirmation(scene_name, journal.commit(folder, scene_name, :rename(rename)))
     }
     :shot(scene, take_name, first, last) => {
       scene_name = operands.name("scene", scene)
@@ -285,8 +263,7 @@ fn execute(folder: Path, command: Command) -> Text {
         range: operands.range(first, operands.last_line(last)),
       }
 
-      _ = journal.commit(folder, scene_name, :shot(shot))
-      reports.shot_confirmation(scene_name, shot)
+      reports.confirmation(scene_name, journal.commit(folder, scene_name, :shot(shot)))
     }
     :show(scene, none) => {
       scene_name = operands.name("scene", scene)

@@ -2,22 +2,23 @@
 import unicode
 import matching/holds { Hold, Line, Name, end_of_scene, take_order }
 import matching/ranges { Range, whole_scene }
-import matching/renames { MergedEntry, Rename }
+import matching/renames { MovedEntry, Rename, Renaming }
+import matching/requests { Outcome }
 import matching/routes { Cut, NotedCut }
 import matching/scenes { Action, Change, Refusal, Scene, Shot, Slot }
 import matching/spans { Comparison, Note, Positions, Span, Takes }
 import storage/log_files { BadLog, files_of }
 import ./wording {
-  are_entries_of, are_shots_of, confirmation_wording, cut_note_wording, cut_notes_wording,
-  difference_wording, direction_wording, is_cut_row, is_entry_row, is_listed, is_row_for,
-  lines_wording, merge_wording, merged_entry_wording, note_wording, rename_wording, shot_wording,
-  take_wording,
+  are_entries_of, are_shots_of, change_wording, confirmation_wording, cut_note_wording,
+  cut_notes_wording, difference_wording, direction_wording, is_cut_row, is_entry_row, is_listed,
+  is_row_for, lines_wording, merge_wording, moved_entry_wording, note_wording, rename_wording,
+  shot_wording, take_wording,
 }
 
 fn place(slot: Slot) -> Text { "take {slot.take_name}, line {slot.line}: {slot.prop}" }
 
-internal fn confirmation(scene_name: Name, change: Change) -> Text {
-  claim result == confirmation_wording(scene_name, change)
+fn change_confirmation(scene_name: Name, change: Change) -> Text {
+  claim result == change_wording(scene_name, change)
 
   where_it_is = "scene {scene_name}, {place(change.slot)}"
   match change.action {
@@ -27,34 +28,45 @@ internal fn confirmation(scene_name: Name, change: Change) -> Text {
   }
 }
 
-internal fn shot_confirmation(scene_name: Name, shot: Shot) -> Text {
+fn shot_confirmation(scene_name: Name, shot: Shot) -> Text {
   claim result == shot_wording(scene_name, shot)
 
   "shot scene {scene_name}, take {shot.take_name}: {line_range(shot.range)}\n"
 }
 
-internal fn rename_confirmation(scene_name: Name, rename: Rename, entry_count: Int) -> Text {
-  claim result == rename_wording(scene_name, rename, entry_count)
+fn rename_confirmation(scene_name: Name, renaming: Renaming) -> Text {
+  claim result == rename_wording(scene_name, renaming)
 
-  noun = if entry_count == 1 { "entry" } else { "entries" }
-  "renamed scene {scene_name}: {rename.old_prop} to {rename.new_prop}, {entry_count} {noun}\n"
+  (rename, count) = (renaming.rename, renaming.moved.size)
+  noun = if count == 1 { "entry" } else { "entries" }
+  "renamed scene {scene_name}: {rename.old_prop} to {rename.new_prop}, {count} {noun}\n"
 }
 
-fn merged_entry_note(rename: Rename, entry: MergedEntry) -> Text {
-  claim result == merged_entry_wording(rename, entry)
+fn moved_entry_note(rename: Rename, entry: MovedEntry) -> Text {
+  claim result == moved_entry_wording(rename, entry)
 
-  MergedEntry { slot, hold, new_props_hold } = entry
+  MovedEntry { slot, hold, new_props_hold } = entry
   beside = if new_props_hold is some(other) { " and {rename.new_prop}={other.text()}" } else { "" }
   "note: take {slot.take_name}, line {slot.line} was {slot.prop}={hold.text()}{beside}\n"
 }
 
-// These follow a rename's confirmation. There are none unless it merged two props.
-internal fn merge_notes(rename: Rename, merged: [MergedEntry]) -> Text {
-  claim result == merge_wording(rename, merged)
+fn merge_notes(renaming: Renaming) -> Text {
+  claim result == merge_wording(renaming)
 
-  if merged.is_empty() { return "" }
-  "note: {rename.new_prop} was already tracked, so the two are now one prop\n"
-    + merged.map(entry => merged_entry_note(rename, entry)).join("")
+  if not renaming.is_merge { return "" }
+  "note: {renaming.rename.new_prop} was already tracked, so the two are now one prop\n"
+    + renaming.moved.map(entry => moved_entry_note(renaming.rename, entry)).join("")
+}
+
+// What a command prints once its change is saved.
+internal fn confirmation(scene_name: Name, outcome: Outcome) -> Text {
+  claim result == confirmation_wording(scene_name, outcome)
+
+  match outcome {
+    :changed(changes) => changes.map(change => change_confirmation(scene_name, change)).join("")
+    :shot(shot) => shot_confirmation(scene_name, shot)
+    :renamed(renaming) => rename_confirmation(scene_name, renaming) + merge_notes(renaming)
+  }
 }
 
 internal fn outside_range(take_name: Name, line: Line, range: Range) -> Text {

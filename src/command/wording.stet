@@ -2,7 +2,8 @@
 // code that it judges.
 import matching/holds { Hold, Name, end_of_scene }
 import matching/ranges { whole_scene }
-import matching/renames { MergedEntry, Rename }
+import matching/renames { MovedEntry, Rename, Renaming }
+import matching/requests { Outcome }
 import matching/routes { Cut, NotedCut }
 import matching/scenes { Change, Scene, Shot, Slot }
 import matching/spans { Note, Positions, Span, Takes }
@@ -89,7 +90,7 @@ internal spec fn is_entry_row(cells: [Text], slot: Slot, hold: Hold) -> Bool {
     and cells[3] == hold_wording(hold)
 }
 
-internal spec fn confirmation_wording(scene_name: Name, change: Change) -> [u8] {
+internal spec fn change_wording(scene_name: Name, change: Change) -> [u8] {
   slot = change.slot
   place = "scene "
     + Str(scene_name)
@@ -116,19 +117,19 @@ internal spec fn shot_wording(scene_name: Name, shot: Shot) -> [u8] {
     + "\n"
 }
 
-internal spec fn rename_wording(scene_name: Name, rename: Rename, entry_count: Int) -> [u8] {
+internal spec fn rename_wording(scene_name: Name, renaming: Renaming) -> [u8] {
   "renamed scene "
     + Str(scene_name)
     + ": "
-    + Str(rename.old_prop)
+    + Str(renaming.rename.old_prop)
     + " to "
-    + Str(rename.new_prop)
+    + Str(renaming.rename.new_prop)
     + ", "
-    + signed_decimal(entry_count)
-    + if entry_count == 1 { " entry\n" } else { " entries\n" }
+    + signed_decimal(renaming.moved.size)
+    + if renaming.moved.size == 1 { " entry\n" } else { " entries\n" }
 }
 
-internal spec fn merged_entry_wording(rename: Rename, entry: MergedEntry) -> [u8] {
+internal spec fn moved_entry_wording(rename: Rename, entry: MovedEntry) -> [u8] {
   start = "note: "
     + take_wording(entry.slot.take_name)
     + ", line "
@@ -143,12 +144,20 @@ internal spec fn merged_entry_wording(rename: Rename, entry: MergedEntry) -> [u8
   }
 }
 
-internal spec fn merge_wording(rename: Rename, merged: [MergedEntry]) -> [u8] {
-  if merged.is_empty() { return "" }
+internal spec fn merge_wording(renaming: Renaming) -> [u8] {
+  if not renaming.is_merge { return "" }
   "note: "
-    + Str(rename.new_prop)
+    + Str(renaming.rename.new_prop)
     + " was already tracked, so the two are now one prop\n"
-    + merged.map(entry => merged_entry_wording(rename, entry)).join("")
+    + renaming.moved.map(entry => moved_entry_wording(renaming.rename, entry)).join("")
+}
+
+internal spec fn confirmation_wording(scene_name: Name, outcome: Outcome) -> [u8] {
+  match outcome {
+    :changed(changes) => changes.map(change => change_wording(scene_name, change)).join("")
+    :shot(shot) => shot_wording(scene_name, shot)
+    :renamed(renaming) => rename_wording(scene_name, renaming) + merge_wording(renaming)
+  }
 }
 
 internal spec fn direction_wording(takes: Takes) -> [u8] {

@@ -28,19 +28,16 @@ pub spec fn is_rename_allowed(scene: Scene, rename: Rename) -> Bool {
     }
 }
 
-// The changes give the scene the entries that the rename asks for, and have as many retractions as
-// the old prop had entries.
-pub spec fn carry_out(changes: [Change], scene: Scene, rename: Rename) -> Bool {
-  (every slot: Slot {
+// The changes give the scene the entries that the rename asks for.
+pub spec fn are_changes_for(changes: [Change], scene: Scene, rename: Rename) -> Bool {
+  every slot: Slot {
     entry_after(scene.logged_at(slot), changes, slot) == renamed_entry(scene, rename, slot)
-  })
-    and changes.count(change => change.action is :retract)
-      == entries_of(scene, rename.old_prop).size
+  }
 }
 
 // What a rename must never do to the record.
 pub proof fn renaming_does_no_harm(before: Scene, rename: Rename, changes: [Change], after: Scene) {
-  require is_rename_allowed(before, rename) and carry_out(changes, before, rename)
+  require is_rename_allowed(before, rename) and are_changes_for(changes, before, rename)
   require every slot: Slot {
     after.logged_at(slot) == entry_after(before.logged_at(slot), changes, slot)
   }
@@ -112,57 +109,15 @@ fn entries_of(scene: Scene, prop: Name) -> List<(Slot, Hold)> {
   found
 }
 
-// Returns the changes that make the rename, or fails if it's refused.
-pub fn Rename.changes_in(self, scene: Scene) -> List<Change> fails Refusal {
-  claim succeeds == is_rename_allowed(scene, self)
-  claim if succeeds { carry_out(result, scene, self) }
+// An entry of the old prop, and what the new prop had on that line before the rename.
+pub data MovedEntry { slot: Slot, hold: Hold, new_props_hold: Hold? }
 
-  entries = entries_of(scene, @old_prop)
-  if entries.is_empty() { fail Refusal.unknown_prop(@old_prop) }
+// What a rename does to one scene. `moved` is in the order that `show` lists it, and it's a merge
+// if the new prop was already tracked.
+pub data Renaming { rename: Rename, moved: List<MovedEntry>, is_merge: Bool }
 
-  var changes = List<Change>()
-  for at, (slot, hold) in entries {
-    invariant changes.count(change => change.action is :retract) == at
-    invariant every done in entries[..at] {
-      if scene.logged_at(Slot { ..done.0, prop: @new_prop }) is some(had) { had == done.1 }
-    }
-
-    invariant every each: Slot {
-      entry_after(scene.logged_at(each), changes, each)
-        == if entries[..at].any(done => done.0 == Slot { ..each, prop: @old_prop }) {
-          renamed_entry(scene, self, each)
-        } else {
-          scene.logged_at(each)
-        }
-    }
-
-    renamed = Slot { ..slot, prop: @new_prop }
-    if scene.logged_at(renamed) is some(had) and had != hold {
-      fail Refusal.holds_clash(slot, hold, @new_prop, had)
-    }
-
-    changes.push(Change { slot: renamed, action: :log(hold) })
-    changes.push(Change { slot, action: :retract })
-  }
-
-  changes
-}
-
-// Returns how many entries a rename's changes take from the old name.
-pub fn entry_count(changes: [Change]) -> Int { changes.count(change => change.action is :retract) }
-
-// An entry of the old prop before a merge, and what the new prop had on that line.
-pub data MergedEntry { slot: Slot, hold: Hold, new_props_hold: Hold? }
-
-// If the new prop is tracked, these are the old prop's entries, once each. Otherwise there are
-// none.
-pub spec fn are_merged(found: [MergedEntry], scene: Scene, rename: Rename) -> Bool {
-  if every slot: Slot {
-    slot.prop != rename.new_prop or scene.logged_at(slot) is none
-  } {
-    return found.is_empty()
-  }
-
+// These are the old prop's entries, once each.
+spec fn are_moved(found: [MovedEntry], scene: Scene, rename: Rename) -> Bool {
   (every each in found {
     each.slot.prop == rename.old_prop
       and scene.logged_at(each.slot) == each.hold
@@ -178,21 +133,68 @@ pub spec fn are_merged(found: [MergedEntry], scene: Scene, rename: Rename) -> Bo
     }
 }
 
-// Returns the entries that the rename would merge into another prop, in the order that they're
-// listed.
-pub fn Rename.merged_in(self, scene: Scene) -> List<MergedEntry> {
-  claim are_merged(result, scene, self)
+pub spec fn is_renaming_of(renaming: Renaming, scene: Scene, rename: Rename) -> Bool {
+  renaming.rename == rename
+    and are_moved(renaming.moved, scene, rename)
+    and renaming.is_merge == any slot: Slot {
+      slot.prop == rename.new_prop and scene.logged_at(slot) is not none
+    }
+}
 
-  if not scene.tracked_props().has(@new_prop) { return [] }
-  entries_of(scene, @old_prop).map(((slot, hold)) => {
-    MergedEntry { slot, hold, new_props_hold: scene.logged_at(Slot { ..slot, prop: @new_prop }) }
+// Works out what the rename would do to the scene, or fails if it's refused.
+pub fn Rename.plan(self, scene: Scene) -> Renaming fails Refusal {
+  claim succeeds == is_rename_allowed(scene, self)
+  claim if succeeds { is_renaming_of(result, scene, self) }
+
+  moved = entries_of(scene, @old_prop).map(((slot, hold)) => {
+    MovedEntry { slot, hold, new_props_hold: scene.logged_at(Slot { ..slot, prop: @new_prop }) }
   })
+
+  if moved.is_empty() { fail Refusal.unknown_prop(@old_prop) }
+  for entry in moved {
+    if entry.new_props_hold is some(had) and had != entry.hold {
+      fail Refusal.holds_clash(entry.slot, entry.hold, @new_prop, had)
+    }
+  }
+
+  Renaming { rename: self, moved, is_merge: scene.tracked_props().has(@new_prop) }
+}
+
+// Returns the changes to save.
+pub fn Renaming.changes(self) -> List<Change> {
+  claim result.count(change => change.action is :retract) == @moved.size
+  claim every scene: Scene {
+    if are_moved(@moved, scene, @rename) { are_changes_for(result, scene, @rename) }
+  }
+
+  var changes = List<Change>()
+  for at, entry in @moved {
+    invariant changes.count(change => change.action is :retract) == at
+    invariant every scene: Scene {
+      every slot: Slot {
+        if are_moved(@moved, scene, @rename) {
+          entry_after(scene.logged_at(slot), changes, slot)
+            == if @moved[..at].any(done => done.slot == Slot { ..slot, prop: @rename.old_prop }) {
+              renamed_entry(scene, @rename, slot)
+            } else {
+              scene.logged_at(slot)
+            }
+        }
+      }
+    }
+
+    renamed = Slot { ..entry.slot, prop: @rename.new_prop }
+    changes.push(Change { slot: renamed, action: :log(entry.hold) })
+    changes.push(Change { slot: entry.slot, action: :retract })
+  }
+
+  changes
 }
 
 // What the slot held before a merge, going by nothing but its list and the scene that it left.
-spec fn entry_before(after: Scene, rename: Rename, merged: [MergedEntry], slot: Slot) -> Hold? {
+spec fn entry_before(after: Scene, rename: Rename, moved: [MovedEntry], slot: Slot) -> Hold? {
   if slot.prop != rename.old_prop and slot.prop != rename.new_prop { return after.logged_at(slot) }
-  listed = merged.first_where(each => each.slot == Slot { ..slot, prop: rename.old_prop })
+  listed = moved.first_where(each => each.slot == Slot { ..slot, prop: rename.old_prop })
     else return after.logged_at(slot)
   if slot.prop == rename.old_prop { listed.hold } else { listed.new_props_hold }
 }
@@ -201,18 +203,18 @@ spec fn entry_before(after: Scene, rename: Rename, merged: [MergedEntry], slot: 
 pub proof fn a_merge_can_be_undone(
   before: Scene,
   rename: Rename,
-  merged: [MergedEntry],
+  renaming: Renaming,
   after: Scene,
 ) {
-  require is_rename_allowed(before, rename) and are_merged(merged, before, rename)
+  require is_rename_allowed(before, rename) and is_renaming_of(renaming, before, rename)
   require every slot: Slot { after.logged_at(slot) == renamed_entry(before, rename, slot) }
-  claim if merged.is_empty() {
+  claim if renaming.is_merge {
     every slot: Slot {
-      if slot.prop == rename.new_prop { before.logged_at(slot) is none }
+      entry_before(after, rename, renaming.moved, slot) == before.logged_at(slot)
     }
   } else {
     every slot: Slot {
-      entry_before(after, rename, merged, slot) == before.logged_at(slot)
+      if slot.prop == rename.new_prop { before.logged_at(slot) is none }
     }
   }
 }

@@ -5,7 +5,7 @@ import ./scenes { Shot }
 
 const typo = Rename { old_prop: "mgu", new_prop: "mug" }
 
-fn renamed(scene: Scene) -> Scene { scene.after(typo.changes_in(scene)) }
+fn renamed(scene: Scene) -> Scene { scene.after(typo.plan(scene).changes()) }
 
 test "a prop's entries move to the new name in every take, and nothing else changes" {
   range = Range { first: 2, last: 6 }
@@ -39,7 +39,7 @@ test "two entries on one line that disagree stop a rename, which names the first
     entries += [(at.take_name, at.line, "mgu", :left), (at.take_name, at.line, "mug", :right)]
   }
 
-  expect typo.changes_in(scene_of(entries)) fails :holds_clash(
+  expect typo.plan(scene_of(entries)) fails :holds_clash(
     Slot { take_name: "9", line: 4, prop: "mgu" },
     :left,
     "mug",
@@ -50,5 +50,5 @@ test "two entries on one line that disagree stop a rename, which names the first
 test "a prop can't be renamed unless it has an entry" {
   scene = scene_of([("1", 3, "mgu", :left)])
   retracted = scene.after([Change { slot: slot("1", 3, "mgu"), action: :retract }])
-  expect typo.changes_in(each(Scene.new(), retracted, renamed(scene))) fails :unknown_prop("mgu")
+  expect typo.plan(each(Scene.new(), retracted, renamed(scene))) fails :unknown_prop("mgu")
 }

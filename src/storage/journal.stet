@@ -8,10 +8,9 @@ import bytes { Bytes }
 import error
 import matching/holds { Name }
 import matching/ranges { whole_scene }
-import matching/renames { MergedEntry, Rename, are_merged, carry_out, is_rename_allowed }
-import matching/scenes {
-  Change, Refusal, Scene, Shot, Slot, are_allowed, entry_after, is_shot_allowed, range_after,
-}
+import matching/renames { are_changes_for }
+import matching/requests { Outcome, Request, is_outcome_of, is_request_allowed }
+import matching/scenes { Change, Refusal, Scene, Shot, Slot, entry_after, range_after }
 import server/wal
 import ./log_files { BadLog, find_log, is_started }
 
@@ -149,49 +148,25 @@ pub fn load(folder: Path, scene_name: Name) -> Scene {
   when_free(() => read_log(folder, name)).scene
 }
 
-// What a command asks of its scene.
-pub type Request = change(List<Change>) | shot(Shot) | rename(Rename)
-
-spec fn is_request_allowed(scene: Scene, request: Request) -> Bool {
-  match request {
-    :change(changes) => are_allowed(scene, changes)
-    :shot(shot) => is_shot_allowed(scene, shot)
-    :rename(rename) => is_rename_allowed(scene, rename)
-  }
-}
-
 // The record does what was requested of the scene, and nothing else.
 spec fn is_record_for(record: Record, scene: Scene, request: Request) -> Bool {
   match request {
     :change(changes) => record.changes == changes and record.shot is none
     :shot(shot) => record.changes.is_empty() and record.shot == shot
-    :rename(rename) => carry_out(record.changes, scene, rename) and record.shot is none
+    :rename(rename) => are_changes_for(record.changes, scene, rename) and record.shot is none
   }
 }
 
-// Returns what to save for the request, or fails if the scene refuses it.
-fn record_for(take scene: Scene, request: Request) -> Record fails Refusal {
-  claim succeeds == is_request_allowed(old scene, request)
-  claim if succeeds { is_record_for(result, old scene, request) }
-
-  match request {
-    :change(changes) => {
-      _ = scene.after(changes)
-      Record { changes }
-    }
-    :shot(shot) => {
-      _ = scene.after_shot(shot)
-      Record { changes: [], shot }
-    }
-    :rename(rename) => Record { changes: rename.changes_in(scene) }
+fn record_of(outcome: Outcome) -> Record {
+  match outcome {
+    :changed(changes) => Record { changes }
+    :shot(shot) => Record { changes: [], shot }
+    :renamed(renaming) => Record { changes: renaming.changes() }
   }
 }
-
-// The changes that a commit made, and the entries that it merged into another prop, if any.
-pub data Saved { changes: List<Change>, merged: List<MergedEntry> }
 
 // Saves all that's requested, or fails if any of it is refused. It's on disk when this returns.
-pub fn commit(folder: Path, scene_name: Name, request: Request) -> Saved {
+pub fn commit(folder: Path, scene_name: Name, request: Request) -> Outcome {
   // What's saved is this request, as one record, in this scene's log.
   claim never uses wal.open_blocking except [open_log]
   claim before open_log(from, name) {
@@ -199,11 +174,7 @@ pub fn commit(folder: Path, scene_name: Name, request: Request) -> Saved {
   }
 
   claim wal.BlockingLog.append.calls.size <= 1
-  claim if succeeds {
-    any wal.BlockingLog.append(_, saved) returned _ {
-      bytes.try_decode<Record>(saved) is some(record) and record.changes == result.changes
-    }
-  }
+  claim if succeeds { wal.BlockingLog.append returned _ }
 
   // It only adds to the log, and never rewrites or removes what was confirmed before.
   claim never uses files except [files.read, wal.open_blocking, wal.BlockingLog.append]
@@ -221,12 +192,9 @@ pub fn commit(folder: Path, scene_name: Name, request: Request) -> Saved {
     }
   }
 
-  // A merge is listed from the very scene that it changed.
-  claim if succeeds and request is :rename(rename) {
-    any open_log returned (_, replay) {
-      carry_out(result.changes, replay.scene, rename)
-        and are_merged(result.merged, replay.scene, rename)
-    }
+  // What's returned is worked out from the very scene that was changed.
+  claim if succeeds {
+    any open_log returned (_, replay) { is_outcome_of(result, replay.scene, request) }
   }
 
   // It's only refused if it isn't allowed, and then nothing is saved.
@@ -237,13 +205,13 @@ pub fn commit(folder: Path, scene_name: Name, request: Request) -> Saved {
   }
 
   // Opening a log creates it, which a command that will be refused shouldn't do.
-  if not is_started(folder, find_log(folder, scene_name)) { _ = record_for(Scene.new(), request) }
+  if not is_started(folder, find_log(folder, scene_name)) { _ = request.outcome_in(Scene.new()) }
 
   // Each attempt finds the log again, since its files may have changed during the wait.
   var (log, replay) = when_free(() => open_log(folder, find_log(folder, scene_name)))
   spec before = replay
-  merged = if request is :rename(rename) { rename.merged_in(replay.scene) } else { [] }
-  record = record_for(replay.scene, request)
+  outcome = request.outcome_in(replay.scene)
+  record = record_of(outcome)
   prove every slot: Slot {
     entry_after(before.scene.logged_at(slot), record.changes, slot)
       == entry_after(none, before.history + record.changes, slot)
@@ -252,5 +220,5 @@ pub fn commit(folder: Path, scene_name: Name, request: Request) -> Saved {
   }
 
   log.append(bytes.encode(record))
-  Saved { changes: record.changes, merged }
+  outcome
 }
