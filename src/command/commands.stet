@@ -6,15 +6,13 @@ import error
 import io
 import system
 import matching/holds { Hold, Line, Name }
-import matching/ranges { Range }
 import matching/requests { Request }
-import matching/routes
-import matching/scenes { Action, Change, Refusal, Scene, Shot, Slot }
-import matching/spans { Takes }
+import matching/scenes { Action, Change, Refusal, Shot, Slot }
 import server/wal
 import storage/journal
 import storage/log_files { BadLog, SceneNameTooLong }
 import ./operands { BadOperand, adds_no_hidden_name, hides_nothing }
+import ./queries { CantRoute, NothingLogged }
 import ./reports
 import ./wording { confirmation_wording }
 
@@ -43,10 +41,6 @@ pub type Command =
   | route(scene: Text, take_a: Text, line_a: Line, take_b: Text, line_b: Line)
 
 pub type Operands = List<Text> where it.size > 0
-
-data NothingLogged { subject: Text }
-
-type CantRoute = outside_range(Name, Line, Range) | no_route(Takes, Range)
 
 spec fn is_at(slot: Slot, typed_take: Str, line: Line) -> Bool {
   Name.read(typed_take) == slot.take_name and slot.line == line
@@ -115,45 +109,6 @@ fn save(folder: Path, scene: Str, changes: [Change]) -> Text {
   reports.confirmation(scene_name, journal.commit(folder, scene_name, :change(changes)))
 }
 
-// Fails if the scene or one of the takes has no entries, which usually means that it was mistyped.
-fn load(folder: Path, scene_name: Name, take_names: [Name]) -> Scene {
-  claim every journal.load(_, _) returned scene {
-    if scene.tracked_props().size > 0 and take_names.all(each => scene.has_take(each)) {
-      succeeds and identical(result, scene)
-    } else {
-      fails NothingLogged(_)
-    }
-  }
-
-  scene = journal.load(folder, scene_name)
-  if scene.tracked_props().is_empty() { fail NothingLogged { subject: "scene {scene_name}" } }
-  if take_names.first_where(each => not scene.has_take(each)) is some(missing) {
-    fail NothingLogged { subject: "scene {scene_name}, take {missing}" }
-  }
-
-  scene
-}
-
-fn check_covered(scene: Scene, take_name: Name, line: Line) {
-  range = scene.range_of(take_name)
-  if not range.has(line) { fail CantRoute.outside_range(take_name, line, range) }
-}
-
-fn route(scene: Scene, takes: Takes, lines: Range) -> Text {
-  claim if scene.range_of(takes.a).has(lines.first)
-      and scene.range_of(takes.b).has(lines.last)
-      and routes.find(scene, takes, lines) is some(cuts) {
-    succeeds and result == reports.route(routes.with_notes(scene, cuts))
-  } else {
-    fails
-  }
-
-  check_covered(scene, takes.a, lines.first)
-  check_covered(scene, takes.b, lines.last)
-  cuts = routes.find(scene, takes, lines) else fail CantRoute.no_route(takes, lines)
-  reports.route(routes.with_notes(scene, cuts))
-}
-
 // Returns what to print.
 fn execute(folder: Path, command: Command) -> Text {
   // What's saved is what was typed, all at once, and it's confirmed only after it's saved.
@@ -188,50 +143,14 @@ fn execute(folder: Path, command: Command) -> Text {
     }
   }
 
-  // What's compared is the two takes that were typed, in that order, in the scene that was typed.
-  claim if succeeds and command is :compare(scene, a, b) {
-    any journal.load(from, scene_name) returned loaded {
-      from == folder
-        and Name.read(scene) == scene_name
-        and any spans.compare(compared, takes) returned found {
-          identical(compared, loaded)
-            and Name.read(a) == takes.a
-            and Name.read(b) == takes.b
-            and loaded.has_take(takes.a)
-            and loaded.has_take(takes.b)
-            and result == reports.comparison(found)
-        }
-    }
-  }
-
-  // A route is between the takes and lines that were typed, in the scene that was typed.
-  claim if succeeds and command is :route(scene, a, first, b, last) {
-    any journal.load(from, scene_name) returned loaded {
-      from == folder
-        and Name.read(scene) == scene_name
-        and any route(searched, takes, lines) returned printed {
-          identical(searched, loaded)
-            and Name.read(a) == takes.a
-            and Name.read(b) == takes.b
-            and loaded.has_take(takes.a)
-            and loaded.has_take(takes.b)
-            and lines.first == first
-            and lines.last == last
-            and result == printed
-        }
-    }
-  }
-
-  claim if succeeds and command is :show(scene, typed_take) {
-    any journal.load(from, scene_name) returned loaded {
-      from == folder
-        and Name.read(scene) == scene_name
-        and if typed_take is some(typed) {
-          Name.read(typed) is some(take_name)
-            and result == reports.listing(scene_name, loaded, take_name)
-        } else {
-          result == reports.listing(scene_name, loaded, none)
-        }
+  // What's printed is the answer of the command's own function.
+  claim if succeeds {
+    match command {
+      :show(scene, take_name) => queries.show(folder, scene, take_name) returned result
+      :compare(scene, a, b) => queries.compare(folder, scene, a, b) returned result
+      :route(scene, a, first, b, last) =>
+        queries.route(folder, scene, a, first, b, last) returned result
+      else => true
     }
   }
 
@@ -265,25 +184,9 @@ fn execute(folder: Path, command: Command) -> Text {
 
       reports.confirmation(scene_name, journal.commit(folder, scene_name, :shot(shot)))
     }
-    :show(scene, none) => {
-      scene_name = operands.name("scene", scene)
-      reports.listing(scene_name, load(folder, scene_name, []), none)
-    }
-    :show(scene, some(typed)) => {
-      take_name = operands.name("take", typed)
-      scene_name = operands.name("scene", scene)
-      reports.listing(scene_name, load(folder, scene_name, [take_name]), take_name)
-    }
-    :compare(scene, a, b) => {
-      takes = Takes { a: operands.name("take", a), b: operands.name("take", b) }
-      loaded = load(folder, operands.name("scene", scene), [takes.a, takes.b])
-      reports.comparison(spans.compare(loaded, takes))
-    }
-    :route(scene, a, first, b, last) => {
-      takes = Takes { a: operands.name("take", a), b: operands.name("take", b) }
-      lines = operands.range(first, last)
-      route(load(folder, operands.name("scene", scene), [takes.a, takes.b]), takes, lines)
-    }
+    :show(scene, take_name) => queries.show(folder, scene, take_name)
+    :compare(scene, a, b) => queries.compare(folder, scene, a, b)
+    :route(scene, a, first, b, last) => queries.route(folder, scene, a, first, b, last)
   }
 }
 
