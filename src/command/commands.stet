@@ -1,20 +1,19 @@
 pub module
 
-// The command line, and what each command does.
+// The command line. Each command has a function of its own, in writes.stet or queries.stet.
 import cli
 import error
 import io
 import system
-import matching/holds { Hold, Line, Name }
-import matching/requests { Request }
-import matching/scenes { Action, Change, Refusal, Shot, Slot }
+import matching/holds { Line }
+import matching/scenes { Refusal }
 import server/wal
 import storage/journal
 import storage/log_files { BadLog, SceneNameTooLong }
 import ./operands { BadOperand, adds_no_hidden_name, hides_nothing }
 import ./queries { CantRoute, NothingLogged }
 import ./reports
-import ./wording { confirmation_wording }
+import ./writes { Write, save }
 
 // Logs which hand holds each prop in each take, and finds the lines where two takes match.
 // The record is kept in FOLDER. A HOLD is left, right, both or on:SURFACE.
@@ -42,86 +41,27 @@ pub type Command =
 
 pub type Operands = List<Text> where it.size > 0
 
-spec fn is_at(slot: Slot, typed_take: Str, line: Line) -> Bool {
-  Name.read(typed_take) == slot.take_name and slot.line == line
-}
-
-// The command was typed for this scene and this request, which has a change for each of its props.
-spec fn asks_for(command: Command, scene_name: Name, request: Request) -> Bool {
+// The command's own function has read this from its operands.
+spec fn was_typed(write: Write, command: Command) -> Bool {
   match command {
-    :log(scene, take_name, line, typed) => Name.read(scene) == scene_name
-      and request is :change(changes)
-      and changes.size == typed.size
-      and every i, change in changes {
-        is_at(change.slot, take_name, line)
-          and change.action is :log(hold)
-          and operands.says(typed[i], change.slot.prop, hold)
-      }
-    :correct(scene, take_name, line, typed) => Name.read(scene) == scene_name
-      and request is :change(changes)
-      and changes.size == typed.size
-      and every i, change in changes {
-        is_at(change.slot, take_name, line)
-          and change.action is :correct(hold)
-          and operands.says(typed[i], change.slot.prop, hold)
-      }
-    :retract(scene, take_name, line, prop) => Name.read(scene) == scene_name
-      and request is :change(changes)
-      and changes.size == 1
-      and every change in changes {
-        is_at(change.slot, take_name, line)
-          and change.action is :retract
-          and Name.read(prop) == change.slot.prop
-      }
-    :rename(scene, old_prop, new_prop) => Name.read(scene) == scene_name
-      and request is :rename(rename)
-      and Name.read(old_prop) == rename.old_prop
-      and Name.read(new_prop) == rename.new_prop
-    :shot(scene, take_name, first, last) => Name.read(scene) == scene_name
-      and request is :shot(shot)
-      and Name.read(take_name) == shot.take_name
-      and shot.range.first == first
-      and operands.names_line(last, shot.range.last)
+    :log(scene, take_name, line, typed) => writes.log(scene, take_name, line, typed) returned write
+    :correct(scene, take_name, line, typed) =>
+      writes.correct(scene, take_name, line, typed) returned write
+    :retract(scene, take_name, line, prop) =>
+      writes.retract(scene, take_name, line, prop) returned write
+    :rename(scene, old_prop, new_prop) => writes.rename(scene, old_prop, new_prop) returned write
+    :shot(scene, take_name, first, last) =>
+      writes.shot(scene, take_name, first, last) returned write
     :show(_, _) | :compare(_, _, _) | :route(_, _, _, _, _) => false
   }
 }
 
-fn changes_at(
-  take_name: Str,
-  line: Line,
-  typed: [Text],
-  action: fn(Hold) -> Action,
-) -> List<Change> {
-  known_as = operands.name("take", take_name)
-  operands.holds_by_prop(typed).map((prop, hold) => {
-    Change { slot: Slot { take_name: known_as, line, prop }, action: action(hold) }
-  })
-}
-
-// Returns the confirmation.
-fn save(folder: Path, scene: Str, changes: [Change]) -> Text {
-  claim if succeeds {
-    any journal.commit(_, _, request) returned _ { request is :change(saved) and saved == changes }
-  }
-
-  scene_name = operands.name("scene", scene)
-  operands.check_new_names(scene_name, changes)
-  reports.confirmation(scene_name, journal.commit(folder, scene_name, :change(changes)))
-}
-
 // Returns what to print.
 fn execute(folder: Path, command: Command) -> Text {
-  // What's saved is what was typed, all at once, and it's confirmed only after it's saved.
-  claim before journal.commit(into, scene_name, request) {
-    into == folder and asks_for(command, scene_name, request)
-  }
-
-  claim journal.commit.calls.size <= 1
-  claim if succeeds and command is not :show(_, _) | :compare(_, _, _) | :route(_, _, _, _, _) {
-    any journal.commit(_, scene_name, _) returned outcome {
-      result == confirmation_wording(scene_name, outcome)
-    }
-  }
+  // What's saved is what was typed, and nothing else.
+  claim never uses journal.commit except [save]
+  claim before save(into, write) { into == folder and was_typed(write, command) }
+  claim save.calls.size <= 1
 
   // No surface that's typed and saved has swallowed the next entry, or the comma before it.
   claim before journal.commit(_, _, request) {
@@ -150,40 +90,18 @@ fn execute(folder: Path, command: Command) -> Text {
       :compare(scene, a, b) => queries.compare(folder, scene, a, b) returned result
       :route(scene, a, first, b, last) =>
         queries.route(folder, scene, a, first, b, last) returned result
-      else => true
+      else => save returned result
     }
   }
 
   match command {
-    :log(scene, take_name, line, typed) => {
-      save(folder, scene, changes_at(take_name, line, typed, hold => :log(hold)))
-    }
-    :correct(scene, take_name, line, typed) => {
-      save(folder, scene, changes_at(take_name, line, typed, hold => :correct(hold)))
-    }
-    :retract(scene, take_name, line, prop) => {
-      slot = Slot {
-        take_name: operands.name("take", take_name),
-        line,
-        prop: operands.lone_prop(prop),
-      }
-
-      save(folder, scene, [Change { slot, action: :retract }])
-    }
-    :rename(scene, old_prop, new_prop) => {
-      scene_name = operands.name("scene", scene)
-      rename = operands.rename(old_prop, new_prop)
-      reports.confirmation(scene_name, journal.commit(folder, scene_name, :rename(rename)))
-    }
-    :shot(scene, take_name, first, last) => {
-      scene_name = operands.name("scene", scene)
-      shot = Shot {
-        take_name: operands.name("take", take_name),
-        range: operands.range(first, operands.last_line(last)),
-      }
-
-      reports.confirmation(scene_name, journal.commit(folder, scene_name, :shot(shot)))
-    }
+    :log(scene, take_name, line, typed) => save(folder, writes.log(scene, take_name, line, typed))
+    :correct(scene, take_name, line, typed) =>
+      save(folder, writes.correct(scene, take_name, line, typed))
+    :retract(scene, take_name, line, prop) =>
+      save(folder, writes.retract(scene, take_name, line, prop))
+    :rename(scene, old_prop, new_prop) => save(folder, writes.rename(scene, old_prop, new_prop))
+    :shot(scene, take_name, first, last) => save(folder, writes.shot(scene, take_name, first, last))
     :show(scene, take_name) => queries.show(folder, scene, take_name)
     :compare(scene, a, b) => queries.compare(folder, scene, a, b)
     :route(scene, a, first, b, last) => queries.route(folder, scene, a, first, b, last)
