@@ -10,7 +10,8 @@ import matching/scenes { Refusal }
 import server/wal
 import storage/journal
 import storage/log_files { BadLog, SceneNameTooLong }
-import ./operands { BadOperand, adds_no_hidden_name, hides_nothing }
+import ./new_names { brings_in_no_bad_name }
+import ./operands { BadOperand }
 import ./queries { CantRoute, NothingLogged }
 import ./reports
 import ./writes { Write, save }
@@ -62,26 +63,7 @@ fn execute(folder: Path, command: Command) -> Text {
   claim never uses journal.commit except [save]
   claim before save(into, write) { into == folder and was_typed(write, command) }
   claim save.calls.size <= 1
-
-  // No surface that's typed and saved has swallowed the next entry, or the comma before it.
-  claim before journal.commit(_, _, request) {
-    if request is :change(changes) {
-      every change in changes {
-        if change.action is :log(:on(surface)) | :correct(:on(surface)) {
-          not Str(surface).has('=') and not Str(surface).ends_with(",")
-        }
-      }
-    }
-  }
-
-  // No entry is added under a name that only looks like another, or is moved to one.
-  claim before journal.commit(_, scene_name, request) {
-    match request {
-      :change(changes) => every change in changes { adds_no_hidden_name(scene_name, change) }
-      :rename(rename) => hides_nothing(rename.new_prop)
-      :shot(_) => true
-    }
-  }
+  claim before journal.commit(_, scene_name, request) { brings_in_no_bad_name(scene_name, request) }
 
   // What's printed is the answer of the command's own function.
   claim if succeeds {

@@ -1,10 +1,12 @@
 // The five commands that change a scene. Each reads its operands into a Write, and `save` does the
 // rest. The order in which they're read decides which of two mistakes is reported.
 import matching/holds { Hold, Line, Name }
+import matching/renames { Rename }
 import matching/requests { Request }
 import matching/scenes { Action, Change, Shot, Slot }
 import storage/journal
-import ./operands
+import ./new_names
+import ./operands { BadOperand }
 import ./reports
 import ./wording { confirmation_wording }
 
@@ -45,7 +47,7 @@ fn changes_at(
 
 fn in_scene(scene: Str, take changes: List<Change>) -> Write {
   scene_name = operands.name("scene", scene)
-  operands.check_new_names(scene_name, changes)
+  new_names.check_all_visible(scene_name, changes)
   Write { scene_name, request: :change(changes) }
 }
 
@@ -95,16 +97,22 @@ internal fn retract(scene: Str, take_name: Str, line: Line, prop: Str) -> Write 
   in_scene(scene, [Change { slot, action: :retract }])
 }
 
-internal fn rename(scene: Str, old_prop: Str, new_prop: Str) -> Write {
+internal fn rename(scene: Str, typed_old: Str, typed_new: Str) -> Write {
   claim if succeeds {
     Name.read(scene) == result.scene_name
       and result.request is :rename(asked)
-      and Name.read(old_prop) == asked.old_prop
-      and Name.read(new_prop) == asked.new_prop
+      and Name.read(typed_old) == asked.old_prop
+      and Name.read(typed_new) == asked.new_prop
   }
 
   scene_name = operands.name("scene", scene)
-  Write { scene_name, request: :rename(operands.rename(old_prop, new_prop)) }
+  (old_prop, new_prop) = (operands.lone_prop(typed_old), operands.lone_prop(typed_new))
+  new_names.check_visible("prop", new_prop)
+  if old_prop == new_prop {
+    fail BadOperand { message: "the old and new names are both {old_prop}" }
+  }
+
+  Write { scene_name, request: :rename(Rename { old_prop, new_prop }) }
 }
 
 internal fn shot(scene: Str, take_name: Str, first: Line, last: Str) -> Write {
