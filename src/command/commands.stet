@@ -10,10 +10,10 @@ import matching/scenes { Refusal }
 import server/wal
 import storage/journal
 import storage/log_files { BadLog, SceneNameTooLong }
-import ./new_names { brings_in_no_bad_name }
+import ./errors
+import ./new_names { BadNewName, brings_in_no_bad_name }
 import ./operands { BadOperand }
-import ./queries { CantRoute, NothingLogged }
-import ./reports
+import ./queries { NoAnswer }
 import ./writes { Write, save }
 
 // Logs which hand holds each prop in each take, and finds the lines where two takes match.
@@ -111,28 +111,17 @@ pub fn run(folder: Path, command: Command) -> u8 {
 
   output = execute(folder, command) catch failure {
     return match failure {
-      Refusal(reason) => report(1, "nothing was saved. In {reports.refusal(reason)}")
-      NothingLogged(missing) => report(1, "nothing is logged for {missing.subject}")
-      CantRoute(:outside_range(take_name, line, range)) => {
-        report(1, "in {reports.outside_range(take_name, line, range)}")
-      }
-      CantRoute(:no_route(takes, lines)) => report(1, reports.no_route(takes, lines))
-      BadOperand(bad) => report(2, bad.message)
-      SceneNameTooLong(_) => {
-        report(
-          2,
-          "a scene's name is too long for a file name. Use a shorter one, such as its number",
-        )
-      }
-      BadLog(problem) => report(3, reports.bad_log(folder.display(), problem))
-      error.Error(e) if e.had_no_effect() => report(3, e.operator_message())
-      error.Error(e) => report(3, "{e.operator_message()}. It may have been saved, so run it again")
+      Refusal(reason) => report(1, errors.refusal(reason))
+      NoAnswer(reason) => report(1, errors.no_answer(reason))
+      BadOperand(mistake) => report(2, errors.bad_operand(mistake))
+      BadNewName(mistake) => report(2, errors.bad_new_name(mistake))
+      SceneNameTooLong(_) => report(2, errors.scene_name_too_long)
+      BadLog(problem) => report(3, errors.bad_log(folder.display(), problem))
+      error.Error(e) => report(3, errors.disk_failure(e))
     }
   }
 
-  io.write_stdout(output) catch e {
-    return report(4, "the command finished, but its output was lost: {e}")
-  }
+  io.write_stdout(output) catch e { return report(4, errors.lost_output(e)) }
 
   0
 }

@@ -4,7 +4,8 @@
 import matching/holds { Hold, Name }
 import matching/requests { Request }
 import matching/scenes { Change }
-import ./operands { BadOperand }
+
+internal type BadNewName = runs_on(operand: Text) | invisible(kind: Text, code: Text)
 
 spec fn hides_nothing(name: Name) -> Bool {
   ["\u{ad}", "\u{200b}", "\u{2060}", "\u{feff}"].all(hidden => not Str(name).contains(hidden))
@@ -41,10 +42,7 @@ internal spec fn brings_in_no_bad_name(scene_name: Name, request: Request) -> Bo
 // A surface's name runs to the end of its operand, so it takes in an entry that follows a comma.
 internal fn check_no_run_on(operand: Str, hold: Hold) {
   if hold is :on(surface) and (Str(surface).has('=') or Str(surface).ends_with(",")) {
-    fail BadOperand {
-      message: "in \"{operand}\", a surface can't have = or end in a comma. "
-        + "Separate entries with spaces",
-    }
+    fail BadNewName.runs_on(operand)
   }
 }
 
@@ -61,10 +59,7 @@ internal fn check_visible(kind: Str, new_name: Name) {
 
   if invisible_characters.first_where(((character, _)) => Str(new_name).contains(character))
       is some((_, code)) {
-    fail BadOperand {
-      message: "a {kind}'s name can't have the invisible character {code}. "
-        + "Type the name again, without pasting",
-    }
+    fail BadNewName.invisible(kind, code)
   }
 }
 

@@ -3,24 +3,27 @@ import matching/holds { Hold, Line, Name, end_of_scene }
 import matching/ranges { Range }
 import ./new_names
 
-internal data BadOperand { message: Text }
+internal type BadOperand =
+  | not_a_name(kind: Text)
+  | not_a_lone_prop(typed: Text)
+  | not_a_last_line(typed: Text)
+  | not_an_entry(typed: Text)
+  | lines_out_of_order(first: Line, last: Line)
+  | named_twice(prop: Name)
+  | renamed_to_itself(prop: Name)
 
 // `kind` says what the name is for, such as "take".
 internal fn name(kind: Str, typed: Str) -> Name {
   claim if Name.read(typed) is some(spelled) { succeeds and result == spelled } else { fails }
 
-  Name.read(typed)
-    else fail BadOperand { message: "a {kind}'s name can't be blank or have control characters" }
+  Name.read(typed) else fail BadOperand.not_a_name(kind)
 }
 
 // Reads a prop that's typed without a hold.
 internal fn lone_prop(typed: Str) -> Name {
   claim if succeeds { Name.read(typed) == result }
 
-  if typed.has('=') {
-    fail BadOperand { message: "\"{typed}\" should be just a prop, with no =" }
-  }
-
+  if typed.has('=') { fail BadOperand.not_a_lone_prop(typed) }
   name("prop", typed)
 }
 
@@ -34,7 +37,7 @@ internal fn last_line(typed: Str) -> Line {
 
   if typed.equals_no_case_ascii("end") { return end_of_scene }
   if typed.to_int() is some(number) and Line.of(number) is some(line) { return line }
-  fail BadOperand { message: "\"{typed}\" should be a line from 1, or end" }
+  fail BadOperand.not_a_last_line(typed)
 }
 
 internal fn range(first: Line, last: Line) -> Range {
@@ -44,10 +47,7 @@ internal fn range(first: Line, last: Line) -> Range {
     fails
   }
 
-  if last < first {
-    fail BadOperand { message: "line {last} is before line {first}. Give the earlier line first" }
-  }
-
+  if last < first { fail BadOperand.lines_out_of_order(first, last) }
   Range { first, last }
 }
 
@@ -70,13 +70,11 @@ internal fn holds_by_prop(operands: [Text]) -> Map<Name, Hold> {
     invariant every i, each in found.entry_list() { says(operands[i], each.key, each.value) }
 
     (typed_prop, typed_hold) = operand.cut('=')
-    hold = Hold.read(typed_hold else "") else fail BadOperand {
-      message: "\"{operand}\" should be PROP=left, PROP=right, PROP=both or PROP=on:SURFACE",
-    }
+    hold = Hold.read(typed_hold else "") else fail BadOperand.not_an_entry(operand)
 
     new_names.check_no_run_on(operand, hold)
     prop = name("prop", typed_prop)
-    if found.has(prop) { fail BadOperand { message: "{prop} is named twice" } }
+    if found.has(prop) { fail BadOperand.named_twice(prop) }
     found[prop] = hold
   }
 

@@ -8,9 +8,11 @@ import storage/journal
 import ./operands
 import ./reports
 
-internal data NothingLogged { subject: Text }
-
-internal type CantRoute = outside_range(Name, Line, Range) | no_route(Takes, Range)
+internal type NoAnswer =
+  | unknown_scene(scene_name: Name)
+  | unknown_take(scene_name: Name, take_name: Name)
+  | outside_range(take_name: Name, line: Line, range: Range)
+  | no_route(takes: Takes, lines: Range)
 
 // Fails if the scene or one of the takes has no entries, which usually means that it was mistyped.
 fn load(folder: Path, scene_name: Name, take_names: [Name]) -> Scene {
@@ -18,14 +20,14 @@ fn load(folder: Path, scene_name: Name, take_names: [Name]) -> Scene {
     if scene.tracked_props().size > 0 and take_names.all(each => scene.has_take(each)) {
       succeeds and identical(result, scene)
     } else {
-      fails NothingLogged(_)
+      fails NoAnswer(:unknown_scene(_) | :unknown_take(_, _))
     }
   }
 
   scene = journal.load(folder, scene_name)
-  if scene.tracked_props().is_empty() { fail NothingLogged { subject: "scene {scene_name}" } }
+  if scene.tracked_props().is_empty() { fail NoAnswer.unknown_scene(scene_name) }
   if take_names.first_where(each => not scene.has_take(each)) is some(missing) {
-    fail NothingLogged { subject: "scene {scene_name}, take {missing}" }
+    fail NoAnswer.unknown_take(scene_name, missing)
   }
 
   scene
@@ -80,7 +82,7 @@ internal fn compare(folder: Path, scene: Str, a: Str, b: Str) -> Text {
 
 fn check_covered(scene: Scene, take_name: Name, line: Line) {
   range = scene.range_of(take_name)
-  if not range.has(line) { fail CantRoute.outside_range(take_name, line, range) }
+  if not range.has(line) { fail NoAnswer.outside_range(take_name, line, range) }
 }
 
 fn route_in(scene: Scene, takes: Takes, lines: Range) -> Text {
@@ -94,7 +96,7 @@ fn route_in(scene: Scene, takes: Takes, lines: Range) -> Text {
 
   check_covered(scene, takes.a, lines.first)
   check_covered(scene, takes.b, lines.last)
-  cuts = routes.find(scene, takes, lines) else fail CantRoute.no_route(takes, lines)
+  cuts = routes.find(scene, takes, lines) else fail NoAnswer.no_route(takes, lines)
   reports.route(routes.with_notes(scene, cuts))
 }
 

@@ -1,13 +1,12 @@
-// The words that the command prints.
+// The words that a command prints when it succeeds.
 import unicode
 import matching/holds { Hold, Line, Name, end_of_scene, take_order }
 import matching/ranges { Range, whole_scene }
 import matching/renames { MovedEntry, Rename, Renaming }
 import matching/requests { Outcome }
 import matching/routes { Cut, NotedCut }
-import matching/scenes { Action, Change, Refusal, Scene, Shot, Slot }
+import matching/scenes { Action, Change, Scene, Shot, Slot }
 import matching/spans { Comparison, Note, Positions, Span, Takes }
-import storage/log_files { BadLog, files_of }
 import ./wording {
   are_entries_of, are_shots_of, change_wording, confirmation_wording, cut_note_wording,
   cut_notes_wording, difference_wording, direction_wording, is_cut_row, is_entry_row, is_listed,
@@ -15,7 +14,7 @@ import ./wording {
   shot_wording, take_wording,
 }
 
-fn place(slot: Slot) -> Text { "take {slot.take_name}, line {slot.line}: {slot.prop}" }
+internal fn place(slot: Slot) -> Text { "take {slot.take_name}, line {slot.line}: {slot.prop}" }
 
 fn change_confirmation(scene_name: Name, change: Change) -> Text {
   claim result == change_wording(scene_name, change)
@@ -66,43 +65,6 @@ internal fn confirmation(scene_name: Name, outcome: Outcome) -> Text {
     :changed(changes) => changes.map(change => change_confirmation(scene_name, change)).join("")
     :shot(shot) => shot_confirmation(scene_name, shot)
     :renamed(renaming) => rename_confirmation(scene_name, renaming) + merge_notes(renaming)
-  }
-}
-
-internal fn outside_range(take_name: Name, line: Line, range: Range) -> Text {
-  "take {take_name}, line {line} is outside the take's range, {line_range(range)}"
-}
-
-internal fn refusal(reason: Refusal) -> Text {
-  match reason {
-    :already_logged(slot, hold) =>
-      "{place(slot)} is already {hold.text()}. To change it, use correct"
-    :not_logged(slot) => "{place(slot)} has no entry on that line"
-    :outside_range(slot, range) => outside_range(slot.take_name, slot.line, range)
-    :unknown_take(take_name) => "take {take_name}, nothing is logged yet. Log an entry first"
-    :leaves_entry_outside(shot, line) => "take {shot.take_name}, line {line} has an entry, which would be outside {line_range(shot.range)}"
-    :unknown_prop(prop) => "this scene, nothing is logged for {prop}"
-    :holds_clash(slot, hold, other, other_hold) => {
-      "{place(slot)} is {hold.text()}, but {other} is {other_hold.text()}. "
-        + "Correct or retract one of them first"
-    }
-  }
-}
-
-fn both_files(name: Str) -> Text { files_of(name).join(" and ") }
-
-internal fn bad_log(folder: Str, problem: BadLog) -> Text {
-  match problem {
-    :missing_file(file) =>
-      "{file} is missing from {folder}, so copy both of the scene's files again"
-    :two_logs(old_name, new_name) => {
-      "the scene has two logs in {folder}, so move one out of the folder: "
-        + "either {both_files(old_name)}, or {both_files(new_name)}"
-    }
-    :damaged(name) => {
-      "the scene's log in {folder} is damaged, so keep {both_files(name)} somewhere safe, "
-        + "and restore a copy of both"
-    }
   }
 }
 
@@ -181,7 +143,7 @@ internal fn listing(scene_name: Name, scene: Scene, only_take: Name?) -> Text {
     + listed_shots(scene, only_take).map(shot => shot_confirmation(scene_name, shot)).join("")
 }
 
-fn line_range(range: Range) -> Text {
+internal fn line_range(range: Range) -> Text {
   claim result == lines_wording(range.first, range.last)
 
   Range { first, last } = range
@@ -273,8 +235,4 @@ internal fn route(found: [NotedCut]) -> Text {
 
   if found.is_empty() { return "no cut is needed\n" }
   unicode.format_table(found.map(noted => cut_row(noted.cut)), []) + found.map(cut_notes).join("")
-}
-
-internal fn no_route(takes: Takes, lines: Range) -> Text {
-  "there's no route from take {takes.a}, line {lines.first} to take {takes.b}, line {lines.last}"
 }

@@ -108,10 +108,7 @@ internal fn rename(scene: Str, typed_old: Str, typed_new: Str) -> Write {
   scene_name = operands.name("scene", scene)
   (old_prop, new_prop) = (operands.lone_prop(typed_old), operands.lone_prop(typed_new))
   new_names.check_visible("prop", new_prop)
-  if old_prop == new_prop {
-    fail BadOperand { message: "the old and new names are both {old_prop}" }
-  }
-
+  if old_prop == new_prop { fail BadOperand.renamed_to_itself(old_prop) }
   Write { scene_name, request: :rename(Rename { old_prop, new_prop }) }
 }
 
