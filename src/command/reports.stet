@@ -1,6 +1,6 @@
 // The words that a command prints when it succeeds.
 import unicode
-import matching/holds { Hold, Line, Name, end_of_scene, take_order }
+import matching/holds { Hold, Line, Name, end_of_scene }
 import matching/ranges { Range, whole_scene }
 import matching/renames { MovedEntry, Rename, Renaming }
 import matching/requests { Outcome }
@@ -9,9 +9,9 @@ import matching/scenes { Action, Change, Scene, Shot, Slot }
 import matching/spans { Comparison, Note, Positions, Span, Takes }
 import ./wording {
   are_entries_of, are_shots_of, change_wording, confirmation_wording, cut_note_wording,
-  cut_notes_wording, difference_wording, direction_wording, is_cut_row, is_entry_row, is_listed,
-  is_row_for, lines_wording, merge_wording, moved_entry_wording, note_wording, rename_wording,
-  shot_wording, take_wording,
+  cut_notes_wording, difference_wording, direction_wording, is_cut_row, is_entry_row, is_row_for,
+  lines_wording, merge_wording, moved_entry_wording, note_wording, rename_wording, shot_wording,
+  take_wording,
 }
 
 internal fn place(slot: Slot) -> Text { "take {slot.take_name}, line {slot.line}: {slot.prop}" }
@@ -68,42 +68,12 @@ internal fn confirmation(scene_name: Name, outcome: Outcome) -> Text {
   }
 }
 
-// Returns the entries of one take, or of all of them, by take, line and prop.
-fn sorted_entries(scene: Scene, only_take: Name?) -> List<(Slot, Hold)> {
-  claim are_entries_of(result, scene, only_take)
-
-  var found = List<(Slot, Hold)>()
-  for (take_name, prop), track in scene.tracks {
-    invariant every each in found { is_listed(scene, only_take, each.0, each.1) }
-    invariant every slot: Slot {
-      if scene.logged_at(slot) is some(hold)
-          and is_listed(scene, only_take, slot, hold)
-          and not _rest.has((slot.take_name, slot.prop)) {
-        found.has((slot, hold))
-      }
-    }
-
-    if only_take is some(wanted) and wanted != take_name { continue }
-    spec before = found
-    for at, entry in track.entries {
-      invariant every each in before { found.has(each) }
-      invariant every done in track.entries[..at] {
-        found.has((Slot { take_name, line: done.line, prop }, done.hold))
-      }
-
-      found.push((Slot { take_name, line: entry.line, prop }, entry.hold))
-    }
-  }
-
-  found.sort_by(((slot, _)) => (take_order(slot.take_name), slot.line, Str(slot.prop)))
-  found
-}
-
 // Gives each entry a row, under a heading.
 fn entries(scene: Scene, only_take: Name?) -> Text {
-  claim any sorted_entries(from, wanted) returned found {
+  claim any Scene.entries(from, wanted, _) returned found {
     identical(from, scene)
       and wanted == only_take
+      and are_entries_of(found, scene, only_take)
       and any unicode.format_table(rows, _) returned laid_out {
         result == laid_out
           and rows.size == found.size + 1
@@ -111,7 +81,7 @@ fn entries(scene: Scene, only_take: Name?) -> Text {
       }
   }
 
-  found = sorted_entries(scene, only_take)
+  found = scene.entries(only_take)
   var rows: List<List<Text>> = [["take", "line", "prop", "hold"]]
   for at, (slot, hold) in found {
     invariant rows.size == at + 1

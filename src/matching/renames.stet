@@ -67,48 +67,6 @@ pub proof fn renaming_does_no_harm(before: Scene, rename: Rename, changes: [Chan
   }
 }
 
-spec fn has_no_slot_twice(entries: [(Slot, Hold)]) -> Bool {
-  every j in 0..entries.size {
-    every i in 0..j { entries[i].0 != entries[j].0 }
-  }
-}
-
-// Returns the prop's entries, in the order that they're listed.
-fn entries_of(scene: Scene, prop: Name) -> List<(Slot, Hold)> {
-  claim every each in result { each.0.prop == prop and scene.logged_at(each.0) == each.1 }
-  claim every slot: Slot {
-    if slot.prop == prop and scene.logged_at(slot) is some(hold) { result.has((slot, hold)) }
-  }
-
-  claim has_no_slot_twice(result)
-
-  take_names = scene.take_names()
-  var found = List<(Slot, Hold)>()
-  for takes_done, take_name in take_names {
-    invariant has_no_slot_twice(found)
-    invariant every each in found { take_names[..takes_done].has(each.0.take_name) }
-    invariant every slot: Slot {
-      if slot.prop == prop
-          and take_names[..takes_done].has(slot.take_name)
-          and scene.logged_at(slot) is some(hold) {
-        found.has((slot, hold))
-      }
-    }
-
-    track = scene.tracks.get((take_name, prop)) else continue
-    spec before = found
-    for at, entry in track.entries {
-      invariant found
-        == before
-          + track.entries[..at].map(done => (Slot { take_name, line: done.line, prop }, done.hold))
-
-      found.push((Slot { take_name, line: entry.line, prop }, entry.hold))
-    }
-  }
-
-  found
-}
-
 // An entry of the old prop, and what the new prop had on that line before the rename.
 pub data MovedEntry { slot: Slot, hold: Hold, new_props_hold: Hold? }
 
@@ -146,7 +104,7 @@ pub fn Rename.plan(self, scene: Scene) -> Renaming fails Refusal {
   claim succeeds == is_rename_allowed(scene, self)
   claim if succeeds { is_renaming_of(result, scene, self) }
 
-  moved = entries_of(scene, @old_prop).map(((slot, hold)) => {
+  moved = scene.entries(only_prop: @old_prop).map(((slot, hold)) => {
     MovedEntry { slot, hold, new_props_hold: scene.logged_at(Slot { ..slot, prop: @new_prop }) }
   })
 

@@ -12,10 +12,10 @@ test "a prop's entries move to the new name in every take, and nothing else chan
   before =
     scene_of([("1", 3, "mgu", :left), ("2", 9, "mgu", :on("mgu")), ("1", 2, "key", :on("mgu"))])
   scene = renamed(before.after_shot(Shot { take_name: "1", range }))
-  expect entries_of(scene, "mug")
+  expect scene.entries(only_prop: "mug")
     == [(slot("1", 3, "mug"), :left), (slot("2", 9, "mug"), :on("mgu"))]
   expect scene.tracked_props() == ["key", "mug"]
-  expect entries_of(scene, "key") == [(slot("1", 2, "key"), :on("mgu"))]
+  expect scene.entries(only_prop: "key") == [(slot("1", 2, "key"), :on("mgu"))]
   expect scene.range_of("1") == range
 }
 
@@ -29,7 +29,7 @@ test "two props become one, which stays where the most recent entry of either pu
 
 test "two entries on one line become one if they agree" {
   scene = renamed(scene_of([("1", 3, "mgu", :left), ("1", 3, "mug", :left)]))
-  expect entries_of(scene, "mug") == [(slot("1", 3, "mug"), :left)]
+  expect scene.entries(only_prop: "mug") == [(slot("1", 3, "mug"), :left)]
   expect scene.tracked_props() == ["mug"]
 }
 

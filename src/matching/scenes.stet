@@ -84,8 +84,8 @@ pub spec fn is_within_ranges(scene: Scene) -> Bool {
 }
 
 pub type Scene {
-  pub readonly tracks: Map<(Name, Name), Track> = Map(),  // by take and prop
-  ranges: Map<Name, Range> = Map(),                       // by take
+  tracks: Map<(Name, Name), Track> = Map(),  // by take and prop
+  ranges: Map<Name, Range> = Map(),          // by take
 }
 
 pub fn Scene.new() -> Scene {
@@ -333,4 +333,62 @@ pub fn Scene.take_names(self) -> List<Name> {
 
   logged = @tracks.filter_map((key, track) => if track.entries.is_empty() { none } else { key.0 })
   Set.of(logged).keys().sorted_by(take_name => take_order(take_name))
+}
+
+spec fn is_chosen(slot: Slot, only_take: Name?, only_prop: Name?) -> Bool {
+  (only_take is none or only_take == slot.take_name)
+    and (only_prop is none or only_prop == slot.prop)
+}
+
+spec fn has_no_slot_twice(entries: [(Slot, Hold)]) -> Bool {
+  every j in 0..entries.size {
+    every i in 0..j { entries[i].0 != entries[j].0 }
+  }
+}
+
+// Returns the entries by take, line and prop, which is the order that `show` lists them in.
+pub fn Scene.entries(self, only_take: Name? = none, only_prop: Name? = none) -> List<(Slot, Hold)> {
+  claim every each in result {
+    is_chosen(each.0, only_take, only_prop) and @logged_at(each.0) == each.1
+  }
+
+  claim every slot: Slot {
+    if is_chosen(slot, only_take, only_prop) and @logged_at(slot) is some(hold) {
+      result.has((slot, hold))
+    }
+  }
+
+  claim has_no_slot_twice(result)
+
+  var found = List<(Slot, Hold)>()
+  for (take_name, prop), track in @tracks {
+    invariant has_no_slot_twice(found)
+    invariant every each in found {
+      is_chosen(each.0, only_take, only_prop)
+        and @logged_at(each.0) == each.1
+        and not _rest.has((each.0.take_name, each.0.prop))
+    }
+
+    invariant every slot: Slot {
+      if is_chosen(slot, only_take, only_prop)
+          and @logged_at(slot) is some(hold)
+          and not _rest.has((slot.take_name, slot.prop)) {
+        found.has((slot, hold))
+      }
+    }
+
+    if only_take is some(wanted) and wanted != take_name { continue }
+    if only_prop is some(wanted) and wanted != prop { continue }
+    spec before = found
+    for at, entry in track.entries {
+      invariant found
+        == before
+          + track.entries[..at].map(done => (Slot { take_name, line: done.line, prop }, done.hold))
+
+      found.push((Slot { take_name, line: entry.line, prop }, entry.hold))
+    }
+  }
+
+  found.sort_by(((slot, _)) => (take_order(slot.take_name), slot.line, Str(slot.prop)))
+  found
 }

@@ -1,4 +1,4 @@
-import ./samples { slot }
+import ./samples { scene_of, slot }
 
 fn with_cup() -> Scene {
   Scene.new().after([Change { slot: slot("1", 3, "cup"), action: :log(:left) }]) catch _ {
@@ -33,6 +33,21 @@ test "a prop is tracked, and a take is known, while it has an entry" {
 
   retracted = logged.after([Change { slot: bag, action: :retract }])
   expect retracted.tracked_props() == ["cup"] and not retracted.has_take("2")
+}
+
+test "entries are listed by take, line and prop, whichever of them are chosen" {
+  listed: List<(Name, Line, Name, Hold)> = [
+    ("9", 2, "key", :left),
+    ("9", 10, "cup", :both),
+    ("9", 10, "key", :right),
+    ("10", 1, "cup", :left),
+  ]
+  (only_take, only_prop): (Name?, Name?) = (each(none, "9", "2"), each(none, "cup", "hat"))
+  expected = listed
+    .map(((take_name, line, prop, hold)) => (slot(take_name, line, prop), hold))
+    .filter(((at, _)) => only_take is none or only_take == at.take_name)
+    .filter(((at, _)) => only_prop is none or only_prop == at.prop)
+  expect scene_of(listed.reversed()).entries(only_take, only_prop) == expected
 }
 
 fn shot(take_name: Name, first: Line, last: Line) -> Shot {
