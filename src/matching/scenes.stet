@@ -87,6 +87,9 @@ pub type Scene {
   tracks: Map<(Name, Name), Track> = Map(),  // by take and prop
   ranges: Map<Name, Range> = Map(),          // by take
 }
+  // A track goes when its last entry is retracted, so each key names a take and a prop that are
+  // known.
+  claim every _, track in @tracks { not track.entries.is_empty() }
 
 pub fn Scene.new() -> Scene {
   claim every slot: Slot { result.logged_at(slot) is none }
@@ -184,8 +187,11 @@ pub fn Scene.apply(edit self, change: Change) {
     :retract => none
   }
 
-  @tracks.get_or_insert((change.slot.take_name, change.slot.prop), Track.new())
-    .set(change.slot.line, hold)
+  edit track = @tracks.get_or_insert((change.slot.take_name, change.slot.prop), Track.new())
+  track.set(change.slot.line, hold)
+  if track.entries.is_empty() {
+    _ = @tracks.swap_remove((change.slot.take_name, change.slot.prop))
+  }
 }
 
 // Makes the changes in order, and fails at the first that's refused.
@@ -280,7 +286,7 @@ pub fn Scene.after_shot(take self, shot: Shot) -> Scene fails Refusal {
   self
 }
 
-// Names an entry of each track that has any, for the two claims below that say one exists.
+// Names an entry of each track, for the two claims below that say one exists.
 proof fn first_entries_are_logged(scene: Scene) {
   claim every key, track in scene.tracks {
     if track.entries.first() is some(first) {
@@ -302,8 +308,7 @@ pub fn Scene.tracked_props(self) -> List<Name> {
   claim are_in_order(result)
 
   proof first_entries_are_logged(self)
-  logged = @tracks.filter_map((key, track) => if track.entries.is_empty() { none } else { key.1 })
-  Set.of(logged).keys().sorted()
+  Set.of(@tracks.map((key, _) => key.1)).keys().sorted()
 }
 
 // Returns the props that have an entry in the take.
@@ -312,16 +317,14 @@ pub fn Scene.props_in(self, take_name: Name) -> Set<Name> {
     if slot.take_name == take_name and @hold_at(slot) is not none { result.has(slot.prop) }
   }
 
-  Set.of(@tracks.filter_map((key, track) => {
-    if key.0 == take_name and not track.entries.is_empty() { key.1 } else { none }
-  }))
+  Set.of(@tracks.filter_map((key, _) => if key.0 == take_name { key.1 } else { none }))
 }
 
 pub fn Scene.has_take(self, take_name: Name) -> Bool {
   claim result == any slot: Slot { slot.take_name == take_name and @logged_at(slot) is not none }
 
   proof first_entries_are_logged(self)
-  @tracks.any((key, track) => key.0 == take_name and not track.entries.is_empty())
+  @tracks.any((key, _) => key.0 == take_name)
 }
 
 // Returns the takes that have an entry, in the order that they're listed.
@@ -331,8 +334,7 @@ pub fn Scene.take_names(self) -> List<Name> {
     every i in 0..j { result[i] != result[j] }
   }
 
-  logged = @tracks.filter_map((key, track) => if track.entries.is_empty() { none } else { key.0 })
-  Set.of(logged).keys().sorted_by(take_name => take_order(take_name))
+  Set.of(@tracks.map((key, _) => key.0)).keys().sorted_by(take_name => take_order(take_name))
 }
 
 spec fn is_chosen(slot: Slot, only_take: Name?, only_prop: Name?) -> Bool {

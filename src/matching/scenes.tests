@@ -33,6 +33,7 @@ test "a prop is tracked, and a take is known, while it has an entry" {
 
   retracted = logged.after([Change { slot: bag, action: :retract }])
   expect retracted.tracked_props() == ["cup"] and not retracted.has_take("2")
+  expect retracted.take_names() == ["1"] and retracted.props_in("2").is_empty()
 }
 
 test "entries are listed by take, line and prop, whichever of them are chosen" {
