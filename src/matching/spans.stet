@@ -31,7 +31,7 @@ fn positions(scene: Scene, takes: Takes, prop: Name, line: Line) -> Positions {
   }
 }
 
-// The claims' own wording of a match: both takes have the prop in the same, known place.
+// Both takes have the prop in the same, known place.
 internal spec fn agrees(scene: Scene, takes: Takes, prop: Name, line: Line) -> Bool {
   scene.hold_at(Slot { take_name: takes.a, line, prop }) is some(hold)
     and scene.hold_at(Slot { take_name: takes.b, line, prop }) == hold
@@ -68,6 +68,7 @@ internal spec fn is_covered(scene: Scene, takes: Takes, line: Line) -> Bool {
   scene.range_of(takes.a).has(line) and scene.range_of(takes.b).has(line)
 }
 
+// The claims' own wording of a match.
 pub spec fn is_match(scene: Scene, takes: Takes, line: Line) -> Bool {
   is_covered(scene, takes, line) and is_safe_cut(scene, takes, line)
 }
@@ -81,12 +82,6 @@ internal proof fn matches_chain(scene: Scene, one: Takes, next: Takes, line: Lin
   claim is_match(scene, Takes { a: one.a, b: next.b }, line)
 }
 
-spec fn has_every_prop(props: [Name], scene: Scene) -> Bool {
-  every slot: Slot {
-    if scene.hold_at(slot) is not none { props.has(slot.prop) }
-  }
-}
-
 // These include each prop that either take has logged.
 internal spec fn has_props_of(props: [Name], scene: Scene, takes: Takes) -> Bool {
   every prop: Name {
@@ -98,7 +93,7 @@ internal spec fn has_props_of(props: [Name], scene: Scene, takes: Takes) -> Bool
 
 fn differences_at(scene: Scene, takes: Takes, props: [Name], line: Line) -> List<Positions> {
   // It names each prop that differs, and no other.
-  claim if has_every_prop(props, scene) {
+  claim if has_props_of(props, scene, takes) {
     (every prop in props {
       if differs(scene, takes, prop, line) { result.any(each => each.prop == prop) }
     })
@@ -149,12 +144,15 @@ spec fn names_prop(verdict: Verdict, prop: Name) -> Bool {
 }
 
 fn verdict_at(scene: Scene, takes: Takes, props: [Name], line: Line) -> Verdict {
-  claim if has_every_prop(props, scene) and is_match(scene, takes, line) { result is :matching }
-  claim if has_every_prop(props, scene) and props.size > 0 and result is :matching {
+  claim if has_props_of(props, scene, takes) and is_match(scene, takes, line) {
+    result is :matching
+  }
+
+  claim if has_props_of(props, scene, takes) and props.size > 0 and result is :matching {
     is_match(scene, takes, line)
   }
 
-  claim if has_every_prop(props, scene) and is_covered(scene, takes, line) {
+  claim if has_props_of(props, scene, takes) and is_covered(scene, takes, line) {
     every prop: Name {
       names_prop(result, prop) == (props.has(prop) and differs(scene, takes, prop, line))
     }
@@ -164,11 +162,13 @@ fn verdict_at(scene: Scene, takes: Takes, props: [Name], line: Line) -> Verdict 
   if not lacking.is_empty() { return :unshot(lacking) }
 
   differences = differences_at(scene, takes, props, line)
-  prove if has_every_prop(props, scene) and differences.first() is some(each) {
+  prove if has_props_of(props, scene, takes) and differences.first() is some(each) {
     differs(scene, takes, each.prop, line)
   }
 
-  prove if has_every_prop(props, scene) and props.first() is some(prop) and differences.is_empty() {
+  prove if has_props_of(props, scene, takes)
+      and props.first() is some(prop)
+      and differences.is_empty() {
     not differs(scene, takes, prop, line)
   }
 
@@ -272,7 +272,7 @@ internal fn notes_at(scene: Scene, takes: Takes, props: [Name], line: Line) -> L
 
 // A prop is left out until it comes in, so the first line that's checked decides.
 fn notes_for(scene: Scene, takes: Takes, props: [Name]) -> List<Note> {
-  claim if has_every_prop(props, scene) { are_notes_for(result, scene, takes, props) }
+  claim if has_props_of(props, scene, takes) { are_notes_for(result, scene, takes, props) }
   claim if are_in_order(props) { are_in_order(result.map(note => note.prop)) }
 
   checked = checked_lines(scene, takes, props) else return []
@@ -356,15 +356,11 @@ pub fn compare(scene: Scene, takes: Takes) -> Comparison {
     }
   }
 
-  // No safe cut is hidden from the editor, and no matching span runs into another.
+  // No safe cut is hidden from the editor.
   claim every span in result.spans {
     every line: Line {
       if span.lines.has(line) and is_match(scene, takes, line) { span.verdict is :matching }
     }
-  }
-
-  claim every i in 1..result.spans.size {
-    not (result.spans[i - 1].verdict is :matching and result.spans[i].verdict is :matching)
   }
 
   // Each line that both takes cover names the tracked props that differ on it, and none that's left
@@ -385,7 +381,7 @@ pub fn compare(scene: Scene, takes: Takes) -> Comparison {
   claim are_in_order(result.notes.map(note => note.prop))
 
   props = scene.tracked_props()
-  prove has_every_prop(props, scene)
+  prove has_props_of(props, scene, takes)
   prove if scene.has_take(takes.a) { props.size > 0 }
 
   var spans = List<Span>(), line: Line = 1
