@@ -83,13 +83,12 @@ pub spec fn is_within_ranges(scene: Scene) -> Bool {
   }
 }
 
+// A track stays when its last entry is retracted, so that replay needn't make it again. So a take
+// or a prop can be in a key and yet be unknown, and only a track that has entries counts.
 pub type Scene {
   tracks: Map<(Name, Name), Track> = Map(),  // by take and prop
   ranges: Map<Name, Range> = Map(),          // by take
 }
-  // A track goes when its last entry is retracted, so each key names a take and a prop that are
-  // known.
-  claim every _, track in @tracks { not track.entries.is_empty() }
 
 pub fn Scene.new() -> Scene {
   claim every slot: Slot { result.logged_at(slot) is none }
@@ -187,11 +186,8 @@ pub fn Scene.apply(edit self, change: Change) {
     :retract => none
   }
 
-  edit track = @tracks.get_or_insert((change.slot.take_name, change.slot.prop), Track.new())
-  track.set(change.slot.line, hold)
-  if track.entries.is_empty() {
-    _ = @tracks.swap_remove((change.slot.take_name, change.slot.prop))
-  }
+  @tracks.get_or_insert((change.slot.take_name, change.slot.prop), Track.new())
+    .set(change.slot.line, hold)
 }
 
 // Makes the changes in order, and fails at the first that's refused.
@@ -286,13 +282,22 @@ pub fn Scene.after_shot(take self, shot: Shot) -> Scene fails Refusal {
   self
 }
 
-// Names an entry of each track, for the two claims below that say one exists.
+// Names an entry of each track that has any, for the two claims below that say one exists.
 proof fn first_entries_are_logged(scene: Scene) {
   claim every key, track in scene.tracks {
     if track.entries.first() is some(first) {
       scene.logged_at(Slot { take_name: key.0, line: first.line, prop: key.1 }) is not none
     }
   }
+}
+
+// Returns the names that `pick` gives for each take and prop that have an entry.
+fn Scene.names_in_use(self, pick: fn(Name, Name) -> Name?) -> Set<Name> {
+  Set.of(@tracks.filter_map((key, track) => if track.entries.is_empty() {
+    none
+  } else {
+    pick(key.0, key.1)
+  }))
 }
 
 // Returns the props that have an entry in any take, sorted by name.
@@ -308,7 +313,7 @@ pub fn Scene.tracked_props(self) -> List<Name> {
   claim are_in_order(result)
 
   proof first_entries_are_logged(self)
-  Set.of(@tracks.map((key, _) => key.1)).keys().sorted()
+  @names_in_use((_, prop) => prop).keys().sorted()
 }
 
 // Returns the props that have an entry in the take.
@@ -317,14 +322,14 @@ pub fn Scene.props_in(self, take_name: Name) -> Set<Name> {
     if slot.take_name == take_name and @hold_at(slot) is not none { result.has(slot.prop) }
   }
 
-  Set.of(@tracks.filter_map((key, _) => if key.0 == take_name { key.1 } else { none }))
+  @names_in_use((logged_in, prop) => if logged_in == take_name { prop } else { none })
 }
 
 pub fn Scene.has_take(self, take_name: Name) -> Bool {
   claim result == any slot: Slot { slot.take_name == take_name and @logged_at(slot) is not none }
 
   proof first_entries_are_logged(self)
-  @tracks.any((key, _) => key.0 == take_name)
+  @tracks.any((key, track) => key.0 == take_name and not track.entries.is_empty())
 }
 
 // Returns the takes that have an entry, in the order that they're listed.
@@ -334,7 +339,7 @@ pub fn Scene.take_names(self) -> List<Name> {
     every i in 0..j { result[i] != result[j] }
   }
 
-  Set.of(@tracks.map((key, _) => key.0)).keys().sorted_by(take_name => take_order(take_name))
+  @names_in_use((take_name, _) => take_name).keys().sorted_by(take_name => take_order(take_name))
 }
 
 spec fn is_chosen(slot: Slot, only_take: Name?, only_prop: Name?) -> Bool {
