@@ -104,18 +104,21 @@ pub fn Rename.plan(self, scene: Scene) -> Renaming fails Refusal {
   claim succeeds == is_rename_allowed(scene, self)
   claim if succeeds { is_renaming_of(result, scene, self) }
 
-  moved = scene.entries(only_prop: @old_prop).map(((slot, hold)) => {
-    MovedEntry { slot, hold, new_props_hold: scene.logged_at(Slot { ..slot, prop: @new_prop }) }
-  })
+  entries = scene.entries(only_prop: @old_prop)
+  if entries.is_empty() { fail Refusal.unknown_prop(@old_prop) }
 
-  if moved.is_empty() { fail Refusal.unknown_prop(@old_prop) }
-  for entry in moved {
-    if entry.new_props_hold is some(had) and had != entry.hold {
-      fail Refusal.holds_clash(entry.slot, entry.hold, @new_prop, had)
+  is_merge = scene.tracked_props().has(@new_prop)
+  var moved = List<MovedEntry>()
+  for (slot, hold) in take entries {
+    new_props_hold = if is_merge { scene.logged_at(Slot { ..slot, prop: @new_prop }) } else { none }
+    if new_props_hold is some(had) and had != hold {
+      fail Refusal.holds_clash(slot, hold, @new_prop, had)
     }
+
+    moved.push(MovedEntry { slot, hold, new_props_hold })
   }
 
-  Renaming { rename: self, moved, is_merge: scene.tracked_props().has(@new_prop) }
+  Renaming { rename: self, moved, is_merge }
 }
 
 // Returns the changes to save.
