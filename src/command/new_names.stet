@@ -20,11 +20,13 @@ spec fn adds_no_hidden_name(scene_name: Name, change: Change) -> Bool {
   }) and if change.action is :log(:on(surface)) | :correct(:on(surface)) { hides_nothing(surface) }
 }
 
-// A surface hasn't swallowed the next entry, or the comma before it.
-spec fn adds_no_run_on(change: Change) -> Bool {
-  if change.action is :log(:on(surface)) | :correct(:on(surface)) {
-    not Str(surface).has('=') and not Str(surface).ends_with(",")
-  }
+// The hold's surface has swallowed the next entry, or the comma before it.
+internal spec fn runs_on(hold: Hold) -> Bool {
+  hold is :on(surface) and (Str(surface).has('=') or Str(surface).ends_with(","))
+}
+
+internal spec fn adds_no_run_on(change: Change) -> Bool {
+  if change.action is :log(hold) | :correct(hold) { not runs_on(hold) }
 }
 
 // No entry is added on such a surface, or is added or moved under a name that only looks like
@@ -41,6 +43,8 @@ internal spec fn brings_in_no_bad_name(scene_name: Name, request: Request) -> Bo
 
 // A surface's name runs to the end of its operand, so it takes in an entry that follows a comma.
 internal fn check_no_run_on(operand: Str, hold: Hold) {
+  claim fails == runs_on(hold)
+
   if hold is :on(surface) and (Str(surface).has('=') or Str(surface).ends_with(",")) {
     fail BadNewName.runs_on(operand)
   }

@@ -1,7 +1,7 @@
 // Turns what was typed into names, lines and holds.
 import matching/holds { Hold, Line, Name, end_of_scene }
 import matching/ranges { Range }
-import ./new_names
+import ./new_names { runs_on }
 
 internal type BadOperand =
   | not_a_name(kind: Text)
@@ -64,14 +64,18 @@ internal fn holds_by_prop(operands: [Text]) -> Map<Name, Hold> {
       and every i, each in result.entry_list() { says(operands[i], each.key, each.value) }
   }
 
+  claim if succeeds {
+    every each in result.entry_list() { not runs_on(each.value) }
+  }
+
   var found = Map<Name, Hold>()
   for at, operand in operands {
     invariant found.size == at
     invariant every i, each in found.entry_list() { says(operands[i], each.key, each.value) }
+    invariant every each in found.entry_list() { not runs_on(each.value) }
 
     (typed_prop, typed_hold) = operand.cut('=')
     hold = Hold.read(typed_hold else "") else fail BadOperand.not_an_entry(operand)
-
     new_names.check_no_run_on(operand, hold)
     prop = name("prop", typed_prop)
     if found.has(prop) { fail BadOperand.named_twice(prop) }

@@ -5,12 +5,13 @@ import matching/renames { Rename }
 import matching/requests { Request }
 import matching/scenes { Action, Change, Shot, Slot }
 import storage/journal
-import ./new_names
+import ./new_names { adds_no_run_on, brings_in_no_bad_name }
 import ./operands { BadOperand }
 import ./reports
 import ./wording { confirmation_wording }
 
-internal data Write { scene_name: Name, request: Request }
+internal type Write { scene_name: Name, request: Request }
+  claim brings_in_no_bad_name(@scene_name, @request)
 
 // Returns the confirmation.
 internal fn save(folder: Path, write: Write) -> Text {
@@ -46,6 +47,8 @@ fn changes_at(
 }
 
 fn in_scene(scene: Str, take changes: List<Change>) -> Write {
+  proved require every change in changes { adds_no_run_on(change) }
+
   scene_name = operands.name("scene", scene)
   new_names.check_all_visible(scene_name, changes)
   Write { scene_name, request: :change(changes) }
