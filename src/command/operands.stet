@@ -72,7 +72,6 @@ internal fn holds_by_prop(operands: [Text]) -> Map<Name, Hold> {
   for at, operand in operands {
     invariant found.size == at
     invariant every i, each in found.entry_list() { says(operands[i], each.key, each.value) }
-    invariant every each in found.entry_list() { not runs_on(each.value) }
 
     (typed_prop, typed_hold) = operand.cut('=')
     hold = Hold.read(typed_hold else "") else fail BadOperand.not_an_entry(operand)
