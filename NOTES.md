@@ -28,8 +28,7 @@
   Unicode's general rules, so `ß` is `ss`, and the Turkish `ı` isn't `I`. Every other character
   counts.
 - A scene or a take that already has U+00AD, U+200B, U+2060 or U+FEFF in its name takes no more `log`
-  commands, not even one that repeats an entry. To move its entries, log them again under a name
-  without that character, and retract them under the old one.
+  commands, not even one that repeats an entry.
 - A name can't be blank or have control characters, and a prop's can't have `=`.
 - A surface ends in a comma even if spaces follow that comma. An entry that already has such a surface,
   or one with `=`, is shown and compared, and can be corrected or retracted.
@@ -57,13 +56,13 @@
   one whose first row cuts to the take that `show` lists first, and likewise for each later row.
 - `route` reports a mistyped command first, then an unknown take, and then a line outside its take's
   range. It checks all three before it says `no cut is needed`.
-- A scene's log is two files, scene-NAME.0 and scene-NAME.1, which only the user who created them can
-  read. Copy both. The scene's first entry prints a notice on standard error that they were created.
-- In those file names, each byte is written as %XX, apart from a to z, digits, `-`, `.` and `_`. A log
-  that the first release named with a `~` is still used. While scene-12~.0 is there, scene 12 can't be
-  started, so rename it and scene-12~.1 with `%7E` for the `~`, unless those names are taken. Ignore
+- A scene's first entry prints a notice on standard error that its log was created.
+- In a log's file names, each byte of the scene's name is written as %XX, apart from a to z, digits, `-`,
+  `.` and `_`.
+- A log that the first release named with a `~` is still used. While scene-12~.0 is there, scene 12 can't
+  be started, so rename it and scene-12~.1 with `%7E` for the `~`, unless those names are taken. Ignore
   the error's advice to empty the folder.
-- A scene has a log under a spelling if either of those two files has anything in it. So an empty file,
+- A scene has a log under a spelling if either of its two files has anything in it. So an empty file,
   as a crash in a scene's first write can leave, isn't a log, and the scene can be started.
 - If a scene has two logs, and one of them lacks a file too, the message is the one about two logs.
 - Corrected and retracted entries, and a renamed prop's old name, stay in the log's files, though no

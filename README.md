@@ -1,119 +1,197 @@
 # cuts
 
-A script supervisor logs which hand holds each prop at each script line of each take. An editor asks
-where two takes match on every tracked prop, so that a cut there would go unnoticed, or for the
-fewest such cuts from one take to another. The record is kept in a folder, in a write-ahead log for
-each scene, and survives crashes and dead batteries.
+`cuts` is a command-line tool that tells a film's editor where two takes can be cut together without a
+prop jumping from one place to another. On set, the script supervisor logs which hand holds each prop at
+each script line of each take. The editor then asks on which lines two takes match, or how to get from
+one take to another in the fewest cuts. The record is kept in a folder, and it survives crashes and dead
+batteries.
 
-## Running it
-Build it with `stet release -o out/cuts`, and put out/ on your PATH. This logs takes 1 and 2 of scene
-12 in the folder `shoot`:
+Build the tool with `stet release -o out/cuts`, and put out/ on your PATH. You can then run all the
+examples below, in order, from an empty folder.
 
-    cuts shoot log 12 1 1 cup=left letter=on:desk
-    cuts shoot log 12 1 5 cup=right
-    cuts shoot log 12 2 1 cup=left letter=on:desk
-    cuts shoot log 12 2 7 cup=both
-    cuts shoot correct 12 2 7 cup=right
-    cuts shoot compare 12 1 2
+## Everyday work
+### Log two takes, and compare them
+An entry says where a prop is from one line of a take onward. Each command starts with the record's
+folder, which is `shoot` here, and `log` goes on with the scene, the take, the line and the entries.
+These commands log takes 1 and 2 of scene 12, correct a mistake and compare the two:
 
-A prop stays where it was last logged, so the last command prints:
+```sh
+cuts shoot log 12 1 1 cup=left letter=on:desk
+cuts shoot log 12 1 5 cup=right
+cuts shoot log 12 2 1 cup=left letter=on:desk
+cuts shoot log 12 2 7 cup=both
+cuts shoot correct 12 2 7 cup=right
+cuts shoot compare 12 1 2
+```
 
-    1-4    match
-    5-6    differ  cup (right / left)
-    7-end  match
+A prop stays where it was last logged, so the last command says that a cut is safe anywhere but on lines
+5 and 6:
+
+```text
+1-4    match
+5-6    differ  cup (right / left)
+7-end  match
+```
+
+These are all the commands. A HOLD is `left`, `right`, `both` or `on:SURFACE`, and entries are separated
+by spaces.
 
 | After `cuts FOLDER` | What it does |
 |-|-|
-| `log SCENE TAKE LINE PROP=HOLD...` | Adds entries. It won't replace one that says something else. |
-| `correct SCENE TAKE LINE PROP=HOLD...` | Replaces entries that are on that line. |
-| `retract SCENE TAKE LINE PROP` | Removes an entry, such as one on the wrong line. |
-| `rename SCENE OLD NEW` | Turns each entry for the prop OLD into one for NEW, in every take. |
-| `shot SCENE TAKE FIRST LAST` | Sets the lines that a take covers. LAST may be `end`. |
-| `show SCENE [TAKE]` | Lists the entries, and then their takes' ranges. |
-| `compare SCENE TAKE TAKE` | Lists the spans that match, and the props that differ on the other lines. |
-| `route SCENE TAKE LINE TAKE LINE` | Lists the fewest cuts from the first take and line to the second. |
+| `log SCENE TAKE LINE PROP=HOLD...` | It adds entries, and won't replace one that says something else. |
+| `correct SCENE TAKE LINE PROP=HOLD...` | It replaces entries that are on that line. |
+| `retract SCENE TAKE LINE PROP` | It removes an entry, such as one on the wrong line. |
+| `rename SCENE OLD NEW` | It turns each entry for the prop OLD into one for NEW, in every take. |
+| `shot SCENE TAKE FIRST LAST` | It sets the lines that a take covers. LAST may be `end`. |
+| `show SCENE [TAKE]` | It lists the entries, and then their takes' ranges. |
+| `compare SCENE TAKE TAKE` | It lists the spans that match, and the props that differ on the other lines. |
+| `route SCENE TAKE LINE TAKE LINE` | It lists the fewest cuts from the first take and line to the second. |
 
-A HOLD is `left`, `right`, `both` or `on:SURFACE`. Separate entries with spaces. A surface that has `=`
-or ends in a comma is a mistyped command, but other commas are fine, as in `'hat=on:desk, top drawer'`.
+### Props that come in later
+A prop is tracked if any take of the scene has an entry for it. If just one of the two takes has logged
+it by a line, it differs there. If neither has logged it yet, it's left out, so it doesn't stop a match,
+and a note says that it wasn't checked:
 
-**Other stray marks between entries aren't caught,** so read the confirmation. `hat=on:desk ,key=right`
-logs a prop named `,key`, and leaves the key where it was. `hat=on:desk; key=right` puts the hat on
-`desk;`, and a comma that isn't ASCII, such as `，`, does likewise.
+```sh
+cuts shoot log 12 2 15 mug=left
+cuts shoot compare 12 1 2
+```
 
-**Four invisible characters are caught:** U+00AD, U+200B, U+2060 and U+FEFF, which can come in with
-pasted text. A name that has one is a mistyped command anywhere in `log`, as a surface in `correct`, and
-as NEW in `rename`, and the message gives its code. Elsewhere such a name is read as it's typed, so that
-old entries can be found and put right. **Other invisible characters still count,** so a name that has
-one is another scene, take, prop or surface, though its confirmation looks right.
+```text
+1-4     match
+5-6     differ  cup (right / left)
+7-14    match
+15-end  differ  mug (not logged / left)
+note: mug is not logged in either take before line 15
+```
 
-A prop is tracked if any take of the scene has an entry for it. One that just one of the two takes has
-logged by a line differs there. One that neither has logged yet is left out, so it doesn't stop a match,
-and a note after the rows says that it wasn't checked:
+The note gives no line if neither take ever logs the prop. Lines before the first entry of any prop in
+either take never match.
 
-    1-end  match
-    note: letter is not logged in either take before line 18
-    note: mug is not logged in either take
+### Takes that cover part of a scene
+Give a range to a take that broke off, or that started mid-scene. Without one it covers `1-end`, and can
+match on lines that were never shot. Log one of its entries first. This says that take 1 broke off after
+line 6, so it can now be logged only on lines 1 to 6:
 
-Lines before the first entry of any prop in either take never match.
+```sh
+cuts shoot shot 12 1 1 6
+cuts shoot compare 12 1 2
+```
 
-**If one prop was logged under two names, rename it.** `cuts shoot rename 12 mgu mug` counts the entries
-that `mgu` had:
+```text
+1-4    match
+5-6    differ  cup (right / left)
+7-end  unshot  take 1
+note: mug is not logged in either take before line 15
+```
 
-    renamed scene 12: mgu to mug, 2 entries
+Another `shot` replaces the range, unless that would leave an entry outside, and `1 end` removes it.
 
-If the scene already tracks `mug`, the two become one prop, and renaming it back won't part them. So notes
-follow, with each entry that `mgu` had, in `show`'s order, and any that `mug` had on the same line:
+### Routes through other takes
+When two takes never match, others may bridge them. Here take 3 picks the scene up on line 15, and the
+editor wants to get from take 1 on line 2 to take 3 on line 20:
 
-    note: mug was already tracked, so the two are now one prop
-    note: take 1, line 4 was mgu=left
-    note: take 2, line 1 was mgu=left and mug=left
+```sh
+cuts shoot log 12 3 15 cup=right letter=on:desk mug=left
+cuts shoot shot 12 3 15 end
+cuts shoot route 12 1 2 3 20
+```
 
-To part them, `log` each of those `mgu` entries again, and `retract` `mug` on each line whose note doesn't
-name it. Keep the notes, since they're printed only once. If an older record has a name that `log` now
-refuses, that entry has to be logged without the character at fault.
+Each row is a cut, which can be made on any of the row's lines. The notes name the props that were left
+out.
+
+```text
+2-4    take 1 to take 2
+15-20  take 2 to take 3
+note: mug is not checked from take 1 to take 2
+```
+
+### One prop under two names
+If a prop's name was mistyped, rename it:
+
+```sh
+cuts shoot log 12 2 18 mgu=right
+cuts shoot log 12 3 15 mgu=left
+cuts shoot rename 12 mgu mug
+```
+
+```text
+renamed scene 12: mgu to mug, 2 entries
+note: mug was already tracked, so the two are now one prop
+note: take 2, line 18 was mgu=right
+note: take 3, line 15 was mgu=left and mug=left
+```
+
+The first line counts the entries that `mgu` had. The notes follow only if the scene already tracked
+`mug`, since the two are then one prop, and renaming it back won't part them. They list each entry that
+`mgu` had, in `show`'s order, with any that `mug` had on the same line.
+
+Keep the notes, since they're printed only once. To part the props, `log` each of those `mgu` entries
+again, and `retract` `mug` on each line whose note doesn't name it. If an older record has a name that
+`log` now refuses, that entry has to be logged without the character at fault.
 
 If both props have an entry on the same line of a take, with different holds, the whole rename is refused
 and names that line. Correct or retract one of the two, and run it again.
 
-**Give a range to a take that broke off, or that started mid-scene.** Without one it covers `1-end`, and
-can match on lines that were never shot. Log one of its entries first. After `cuts shoot shot 12 1 1 6`,
-take 1 can only be logged on lines 1 to 6, and the first comparison above prints:
-
-    1-4    match
-    5-6    differ  cup (right / left)
-    7-end  unshot  take 1
-
-Another `shot` replaces the range, unless that would leave an entry outside, and `1 end` removes it.
-
-When two takes never match, others may bridge them. `cuts shoot route 12 1 2 3 20` gets from take 1 on
-line 2 to take 3 on line 20. It prints a row for each cut, which can be made on any of the row's lines,
-and then the props that were left out:
-
-    2-6    take 1 to take 2
-    15-20  take 2 to take 3
-    note: letter is not checked from take 1 to take 2
-
+### Knowing that a change was saved
 A change is confirmed once its `logged`, `corrected`, `retracted`, `renamed` or `shot` line is printed.
 If you didn't see that line, run the command again. A `retract` or a `rename` that had been saved is then
-refused, as its entries are gone. The exit code is 1 if the change was refused, there's no such scene,
-take or route, or a route's line is outside its take's range. It's 2 for a mistyped command, 3 if the
-record can't be read or written, and 4 if the output can't be written.
+refused, as its entries are gone.
 
-Records from before there was a `shot` command open as they did, with no ranges. But once this version
-has written to a scene, those earlier versions can't open it, so update every machine that reads it.
+| Exit code | What it means |
+|-|-|
+| 1 | The change was refused, there's no such scene, take or route, or a route's line is outside its take's range. |
+| 2 | The command was mistyped. |
+| 3 | The record can't be read or written. |
+| 4 | The output can't be written. |
 
-**Check a copy of the folder before you rely on it,** since one that was interrupted can open without its
-last entries, and with no warning. In a good copy, `show` prints the same for each scene in both folders:
+## Typing mistakes
+A surface that has `=` or ends in a comma is a mistyped command, since it has probably run into the next
+entry. Other commas are fine, as in `'hat=on:desk, top drawer'`.
 
-    cuts shoot show 12 > original.txt
-    cuts backup show 12 | diff original.txt -
+**Other stray marks between entries aren't caught,** so read the confirmation. `hat=on:desk ,key=right`
+logs a prop named `,key`, and leaves the key where it was. `'hat=on:desk;' key=right` puts the hat on
+`desk;`, and a comma that isn't ASCII, such as `，`, does likewise.
+
+**Four invisible characters are caught.** They are U+00AD, U+200B, U+2060 and U+FEFF, which can come in
+with pasted text. A name that has one is a mistyped command anywhere in `log`, as a surface in `correct`,
+and as NEW in `rename`, and the message gives its code. Elsewhere such a name is read as it's typed, so
+that old entries can be found and put right. To move the entries of a scene or a take that has such a
+name, log them again under a name without that character, and retract them under the old one.
+
+**Other invisible characters still count,** so a name that has one is another scene, take, prop or
+surface, though its confirmation looks right.
+
+## Copies, damage and older records
+Each scene is kept in a log of two files, such as scene-12.0 and scene-12.1. Only the user who created
+them can read them. Always copy both.
+
+**Check a copy before you rely on it.** In a good copy, `show` prints the same for each scene in both
+folders, so this prints nothing:
+
+```sh
+cp -R shoot backup
+cuts shoot show 12 > original.txt
+cuts backup show 12 | diff original.txt -
+```
+
+**Damage is checked for whenever a log is read.** It stops the command with 3, and the message names the
+scene's two files. Keep them somewhere safe, and restore a copy of both.
+
+**Some losses look like a crash, and get no warning** from `show` or `compare`. A log that has lost its
+end, as in a copy that was interrupted, opens without its last entries. So can a log whose last record is
+damaged, if a crash came just after it was saved, or in the scene's next write, however much later that
+was. `compare` may then report a match that a lost correction had ruled out.
 
 **If one of a scene's two files is missing** and the other isn't empty, every command on that scene exits
 with 3, names the missing file and changes nothing. Copy both again. If the original is gone, you can
-open what's left. Put a copy of it somewhere safe, and create an empty file under the missing name:
+open what's left. Put a copy of it somewhere safe, and create an empty file under the missing name. If
+the backup had lost scene-12.1, you would run:
 
-    (umask 077; touch backup/scene-12.1)
-    cuts backup show 12
+```sh
+(umask 077; touch backup/scene-12.1)
+cuts backup show 12
+```
 
 Check what that lists, since the last entries and corrections may be gone, and nothing will warn you
 again. If it says that the log is damaged, the file that's left isn't enough to open the scene.
@@ -123,7 +201,12 @@ scene-12~.0, and later ones as in scene-12%7E.0. Every command on that scene the
 both logs and changes nothing. Move one log's two files out of the folder, and keep them. Each log may
 have changes that the other lacks, so run `show` in both folders before you choose.
 
+**Update every machine that reads the record.** Records from before there was a `shot` command still
+open, with no ranges. But once this version has written to a scene, those earlier versions can't open it.
+
 ## What's proved
+The compiler proves each of these statements for every input.
+
 **Matching**
 - On each line of a take, a prop is where its entry on that line put it, or else its nearest earlier one.
 - A line is in a matching span exactly when both takes cover it, either has logged some prop by then,
@@ -177,38 +260,34 @@ have changes that the other lacks, so run `show` in both folders before you choo
   surface, and no `rename` has such a NEW.
 - `compare` has one row for each span, with its lines and either `match`, all of its differences or the
   takes that lack it, and then a line for each note. `route` has one row for each cut, and then each
-  row's notes. `show` has a row for each entry that was asked for and for nothing else, and then the
+  row's notes. `show` has one row for each entry that was asked for and no others, and then the
   range of each of their takes that has one. A confirmation names the change that was saved.
 - Nothing else goes to standard output, apart from the help.
 - The tool's own code doesn't panic, unless it runs out of memory or stack, and comparing and
   finding a route both end.
 
 ## What's only tested
-The proofs stop at the log's files, at the words of the command line, and at the cells of a table.
-- Surviving a crash: that the log gives back each record that it accepted, in order. That's the job of
-  the library server/wal, as is keeping other writers out. The tests try a kill, a power cut and a
+The proofs stop at the log's files, at the words of the command line, and at the cells of a table. Tests
+cover the rest.
+- Surviving a crash depends on the log giving back each record that it accepted, in order. That's the job
+  of the library server/wal, as is keeping other writers out. The tests try a kill, a power cut and a
   failing disk at each file operation of each kind of write, run commands at the same time, and replay
   a log from the first release.
-- Finding a scene's log, or telling that it has none yet, and waiting for another writer.
-- Telling that a scene has two logs or lacks a file, and that no crash or other command makes it seem to.
-- That one scene's files don't get in the way of another's, and that a name fits in a file name.
-- Reading the typed words: splitting up the command line, that `left` is read as the left hand, which
-  spellings are the same name, and that a well-formed command isn't taken for a mistyped one.
-- Lining up the cells of a table, that `show` is sorted and has no row or range twice, and the error
-  messages and their exit codes, including which line a refused `rename` names.
-- That a merge's notes are in `show`'s order, and that following them does part the two props.
-- Which of the routes with the fewest cuts is chosen. On random scenes, it has to be the one that
+- The tests check that a command finds its scene's log, or tells that there's none yet, and that it waits
+  for another writer.
+- They check that it notices damage, two logs or a missing file, and that no crash or other command makes
+  a scene seem to have two logs or lack a file.
+- They check that one scene's files don't get in the way of another's, and that a name fits in a file name.
+- They check how the typed words are read: how the command line is split up, that `left` is the left hand,
+  which spellings are the same name, and that a well-formed command isn't taken for a mistyped one.
+- They check that a table's cells line up, and that `show` is sorted and has no range twice.
+- They check the error messages and their exit codes, including which of two mistakes is reported, and
+  which line a refused `rename` names.
+- They check that a merge's notes are in `show`'s order, and that following them does part the two props.
+- If several routes have the fewest cuts, the one that's chosen on random scenes has to be the one that
   trying every route picks.
-- The tool as a whole. Generated days of logging, correcting, renaming and setting ranges, with power
-  cuts, have to print what a slow, plain model does.
-- Size. With 40,000 entries in one scene, logging or comparing takes about 20 ms. Other scenes add
-  nothing to that. A route through 50 takes and 5,000 entries took at most 0.3 s in the scenes tried.
-
-## What's checked as it runs
-Damage is checked for whenever a log is read. It stops the command with 3, and the message names the
-scene's two files. Keep them somewhere safe, and restore a copy of both.
-
-But a log that has lost its end, as in a copy that was interrupted, looks like a crash, and opens without
-its last entries. So can damage to the last record, if a crash came just after it was saved, or in the
-scene's next write, however much later that was. `show` and `compare` give no warning of either, and
-`compare` may then report a match that a lost correction had ruled out.
+- On generated days of logging, correcting, renaming and setting ranges, with power cuts, the whole tool
+  has to print what a slow, plain model does.
+- Speed is only measured. With 40,000 entries in one scene, logging or comparing takes about 20 ms, and
+  other scenes add nothing to that. A route through 50 takes and 5,000 entries took at most 0.3 s in the
+  scenes tried.
