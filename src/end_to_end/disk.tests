@@ -1,6 +1,5 @@
 // Helpers that read and write the files in the simulated folder `shoot`. A log, such as "scene-12",
 // has two files, which are numbered 0 and 1.
-import arrays
 import server/scenarios { main_host, read_file_bytes, remove_file, write_file }
 
 pub fn path_of(log: Str, file: Int) -> Text { "shoot/{log}.{file}" }
@@ -37,9 +36,9 @@ pub fn all_files() -> Map<Text, List<u8>> {
 // - invisible_names has names with the invisible characters that are now refused.
 const golden = embed "../golden/"
 
-pub fn golden_log(name: Str) -> Files {
-  arrays.map([0, 1], file => {
-    found = golden.first_where(each => each.0 == "{name}.{file}") else panic("there's no {name}")
-    copy found.1
-  })
+fn golden_file(name: Str) -> List<u8> {
+  found = golden.first_where(each => each.0 == name) else panic("there's no {name}")
+  copy found.1
 }
+
+pub fn golden_log(name: Str) -> Files { [golden_file("{name}.0"), golden_file("{name}.1")] }
