@@ -160,5 +160,10 @@ internal fn among(scene: Scene, lines: Range) -> List<Link> {
     }
   }
 
+  // Without this step, the claim needs a long search.
+  prove every link in found {
+    link.takes.a != link.takes.b and are_matches(link.spans, scene, link.takes, lines)
+  }
+
   found
 }
